@@ -1,0 +1,63 @@
+// The old mailbox's labels, and how their spellings are told apart.
+import unicode
+
+// The labels that every mail service has, and those that the user made. A label also stands for
+// the folder or the keyword that it becomes.
+pub type Label = inbox | sent | drafts | archive | trash | spam | starred | custom(Text)
+
+pub fn Label.title(self) -> Str {
+  match self {
+    :inbox => "Inbox"
+    :sent => "Sent"
+    :drafts => "Drafts"
+    :archive => "Archive"
+    :trash => "Trash"
+    :spam => "Spam"
+    :starred => "Starred"
+    :custom(name) => name
+  }
+}
+
+pub fn Label.is_trash_or_spam(self) -> Bool { self is :trash | :spam }
+
+// Returns the standard label that mail services know by this name, if there is one.
+pub fn standard_label(name: Str) -> Label? {
+  key = unicode.name_key(name)
+  match key.trim_prefix("[gmail]/").trim_prefix("[google mail]/").trim_prefix("\\") {
+    "inbox" => :inbox
+    "sent" | "sent mail" | "sent items" | "sent messages" => :sent
+    "drafts" | "draft" => :drafts
+    "archive" | "archived" => :archive
+    "trash" | "bin" | "deleted items" | "deleted messages" => :trash
+    "spam" | "junk" | "junk email" | "junk e-mail" | "junk mail" => :spam
+    "starred" | "flagged" => :starred
+    else => none
+  }
+}
+
+// Gives all the spellings of a label, such as "Work" and "work ", the one that was seen first.
+pub type Spellings { by_key: Map<Text, Label> }
+
+pub fn Spellings.new() -> Spellings { Spellings { by_key: Map() } }
+
+pub fn Spellings.resolve(edit self, name: Str) -> Label {
+  @by_key.get_or_insert_by(
+    unicode.name_key(name),
+    () => standard_label(name) else :custom(unicode.trim(name)),
+  )
+}
+
+test "a standard label is known by each service's name for it" {
+  expect standard_label(each("Trash", " TRASH", "[Gmail]/Bin", "\\Trash", "Deleted Items"))
+    == :trash
+  expect standard_label(each("Spam", "Junk", "[Google Mail]/Spam")) == :spam
+  expect standard_label(each("Trash talk", "Work/Trash", "")) is none
+}
+
+test "spellings that differ in case, spaces or Unicode form are one label" {
+  var spellings = Spellings()
+  expect spellings.resolve(" Café") == :custom("Café")
+  expect spellings.resolve("CAFE\u{301}") == :custom("Café")
+  expect spellings.resolve("Cafe") == :custom("Cafe")
+  expect spellings.resolve("INBOX") == :inbox
+}

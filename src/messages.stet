@@ -1,0 +1,84 @@
+// A message, as much of it as planning needs.
+import ./labels { Label }
+
+pub data Message {
+  id: Text,
+  size: Size,
+  is_read: Bool,
+  labels: List<Label>,
+  links: List<Text> = [],  // The ids of earlier messages in its conversation.
+}
+
+pub fn Message.is_discarded(self) -> Bool { @labels.has(:trash) or @labels.has(:spam) }
+
+// Takes in another listing of the same message. Where the two disagree, the side that loses least
+// wins: unread mail still gets noticed, either listing fits, and deleting a duplicate doesn't
+// delete the original.
+fn Message.absorb(edit self, other: Message) {
+  claim @id == old @id
+  claim @is_read == (old @is_read and other.is_read)
+  claim @size == max(old @size, other.size)
+  claim if @is_discarded() { (old self).is_discarded() and other.is_discarded() }
+
+  is_kept = not @is_discarded() or not other.is_discarded()
+  @size = max(@size, other.size)
+  @is_read = @is_read and other.is_read
+  @links.extend(other.links)
+  for label in other.labels { @labels.push_unique(label) }
+  if is_kept { @labels.retain(label => not label.is_trash_or_spam()) }
+}
+
+// Whether a message agrees with one of the lines that list it.
+pub spec fn stands_for(message: Message, listing: Message) -> Bool {
+  message.id == listing.id
+    and message.size >= listing.size
+    and (listing.is_read or not message.is_read)
+    and (listing.is_discarded() or not message.is_discarded())
+}
+
+// Returns one message for each id, in the order that the ids first appear.
+pub fn merge_duplicates(listed: [Message]) -> List<Message> {
+  claim every i in 0..result.size {
+    every j in 0..i { result[i].id != result[j].id }
+  }
+
+  claim every listing in listed {
+    any message in result { stands_for(message, listing) }
+  }
+
+  claim every message in result {
+    any listing in listed {
+      listing.id == message.id and listing.is_read == message.is_read
+    }
+  }
+
+  var by_id = Map<Text, Message>()
+  for at, listing in listed {
+    invariant every done in listed[..at] {
+      by_id.get(done.id) is some(message) and stands_for(message, done)
+    }
+
+    invariant every id, message in by_id {
+      message.id == id and any each in listed { each.id == id and each.is_read == message.is_read }
+    }
+
+    if edit by_id.get(listing.id) is some(message) {
+      message.absorb(listing)
+    } else {
+      by_id[listing.id] = listing
+    }
+  }
+
+  by_id.values()
+}
+
+// Returns the ids whose listings disagree on something that `merge_duplicates` has to choose.
+pub fn conflicting_ids(listed: [Message]) -> List<Text> {
+  var first_seen = Map<Text, (Size, Bool, Bool)>(), conflicting = Set<Text>()
+  for listing in listed {
+    facts = (listing.size, listing.is_read, listing.is_discarded())
+    if first_seen.get_or_insert(listing.id, facts) != facts { conflicting.add(listing.id) }
+  }
+
+  conflicting.keys()
+}

@@ -1,0 +1,25 @@
+import ./helpers { mail }
+
+test "listings of one id become one message with all their labels and links" {
+  listed = [mail("a", "Work", "x"), mail("b", ""), mail("a", "Tax Work", "y")]
+  expect merge_duplicates(listed) == [mail("a", "Work Tax", "x y"), mail("b", "")]
+  expect conflicting_ids(listed).is_empty()
+}
+
+test "listings that disagree are reported, and merge the safe way in either order" {
+  safe = mail("a", "Work", size: 10, is_read: false)
+  other = each(
+    mail("a", "Work", size: 9, is_read: false),
+    mail("a", "Work", is_read: true),
+    mail("a", "Trash", is_read: false),
+    mail("a", "Work Spam", is_read: false),
+  )
+
+  listed = each([safe, other, other], [other, safe, other])
+  expect merge_duplicates(listed) == [safe]
+  expect conflicting_ids(listed) == ["a"]
+}
+
+test "a message that every listing discards stays discarded" {
+  expect merge_duplicates([mail("a", "Trash"), mail("a", "Spam")]) == [mail("a", "Trash Spam")]
+}
