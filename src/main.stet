@@ -2,6 +2,7 @@
 import cli
 import io
 import system
+import ./conversations
 import ./export
 import ./labels { Spellings }
 import ./messages
@@ -20,7 +21,11 @@ fn run(options: Options) {
     Log.line("refolder: warning: merged lines for {id} that differ in size, read state or trash")
   }
 
-  Console.print(messages.merge_duplicates(listed).size.with_noun("message"))
+  merged = messages.merge_duplicates(listed)
+  conversation_count = conversations.group(merged).all.size
+  Console.print(
+    "{merged.size.with_noun("message")} in {conversation_count.with_noun("conversation")}"
+  )
 }
 
 // Prints the message on standard error, with any control characters escaped, and returns the code.

@@ -17,7 +17,7 @@ fn refusal(exit_code: u8, message: Str) -> CommandResult {
 
 test "the export comes from a file or from standard input" with scenarios {
   with_tool(() => {
-    expect run_command("mail") == CommandResult { stdout: "3 messages\n" }
+    expect run_command("mail") == CommandResult { stdout: "3 messages in 1 conversation\n" }
     expect run_command("-", input: mail) == run_command("mail")
   })
 }

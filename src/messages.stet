@@ -11,6 +11,14 @@ pub data Message {
 
 pub fn Message.is_discarded(self) -> Bool { @labels.has(:trash) or @labels.has(:spam) }
 
+// Trash, spam and drafts stay what they are, wherever their conversation goes.
+pub fn Message.fixed_home(self) -> Label? {
+  if @labels.has(:trash) { return :trash }
+  if @labels.has(:spam) { return :spam }
+  if @labels.has(:drafts) { return :drafts }
+  none
+}
+
 // Takes in another listing of the same message. Where the two disagree, the side that loses least
 // wins: unread mail still gets noticed, either listing fits, and deleting a duplicate doesn't
 // delete the original.
