@@ -19,6 +19,23 @@ pub fn Message.fixed_home(self) -> Label? {
   none
 }
 
+// Hosted mail hides trash and spam from their other labels, so nobody looks for them there.
+pub fn Message.visible_labels(self) -> List<Label> {
+  if @is_discarded() { @labels.filter(label => label.is_trash_or_spam()) } else { @labels }
+}
+
+// How many messages were visible under each label.
+pub type LabelSizes = Map<Label, Int>
+
+pub fn label_sizes(messages: [Message]) -> LabelSizes {
+  var sizes = Map<Label, Int>()
+  for message in messages {
+    for label in message.visible_labels() { sizes.increment(label) }
+  }
+
+  sizes
+}
+
 // Takes in another listing of the same message. Where the two disagree, the side that loses least
 // wins: unread mail still gets noticed, either listing fits, and deleting a duplicate doesn't
 // delete the original.

@@ -1,0 +1,68 @@
+// Chooses each message's main home.
+import ./conversations { Conversation, Conversations }
+import ./labels { Label }
+import ./messages { LabelSizes, Message }
+import ./roles { Roles }
+
+// A folder that a conversation could live in, and how many of its messages have that label.
+pub data Candidate { folder: Label, votes: Int }
+
+// Whether a whole conversation may be filed in a folder that some or all of it is labeled with.
+table can_hold(folder: Label, is_unanimous: Bool) -> Bool {
+  :inbox or :archive or :custom(_)       | _     => true
+  :sent                                  | true  => true
+  :sent                                  | false => false
+  :drafts or :trash or :spam or :starred | _     => false
+}
+
+// Returns the best home first. A tie goes to the rarer label, as the more specific one.
+pub fn candidates(conversation: Conversation, roles: Roles, sizes: LabelSizes) -> List<Candidate> {
+  claim every candidate in result { can_hold(candidate.folder, true) }
+
+  conversation.label_counts
+    .map((folder, votes) => Candidate { folder, votes })
+    .filter(
+      each => roles.role(each.folder) is :folder
+        and can_hold(each.folder, each.votes == conversation.size)
+    )
+    .sorted_by(each => (-each.votes, sizes[each.folder], each.folder.title()))
+}
+
+fn shared_home(conversation: Conversation, roles: Roles, sizes: LabelSizes) -> Label {
+  claim result is not :trash | :spam | :drafts
+
+  candidates(conversation, roles, sizes).first()?.folder else :archive
+}
+
+// Returns each message's home.
+pub fn choose(
+  messages: [Message],
+  conversations: Conversations,
+  roles: Roles,
+  sizes: LabelSizes,
+) -> List<Label> {
+  claim result.size == messages.size
+  claim every i, home in result {
+    if home is :trash | :spam | :drafts { messages[i].labels.has(home) }
+  }
+
+  claim every i, home in result {
+    if messages[i].is_discarded() { home is :trash | :spam }
+  }
+
+  claim every i in 0..messages.size {
+    every j in 0..messages.size {
+      if conversations.of_message[i] == conversations.of_message[j] {
+        result[i] == result[j]
+          or result[i] is :trash | :spam | :drafts
+          or result[j] is :trash | :spam | :drafts
+      }
+    }
+  }
+
+  shared_homes = conversations.all.map(conversation => shared_home(conversation, roles, sizes))
+  List.filled_by(messages.size, at => {
+    shared = shared_homes[conversations.of_message[at]]
+    messages[at].fixed_home() else shared
+  })
+}
