@@ -1,0 +1,63 @@
+import ./helpers { label, label_list }
+
+test "a folder keeps its label's name, apart from what a server would misread" {
+  expect folder_name("Café/Tax 2026") == "Café/Tax 2026"
+  expect folder_name("shop.example / 50%") == "shop_example/50_"
+  expect folder_name("/../a\nb") == "_/__/a_b"
+  expect folder_name("~C#") == "_C#"
+}
+
+test "no folder is made inside the trash or spam" {
+  expect folder_name("Trash/Keep") == "_Trash/Keep"
+  expect folder_name("junk /Shop") == "_junk/Shop"
+  expect folder_name("House/Trash") == "House/Trash"
+}
+
+test "a keyword is short and ASCII" {
+  expect keyword_name("Café/Tax 2026") == "Cafe_Tax_2026"
+  expect keyword_name("\\Seen") == "_Seen"
+  expect keyword_name("日本") == "u65e5u672c"
+  expect keyword_name("\u{301}") == "_"
+  expect keyword_name("x".repeat(99)).size == 42
+}
+
+test "in a clash, the label that needed no respelling keeps its name" {
+  used = label_list("a.b a%b A_B")
+  names = assign(used, Roles {})
+  expect used.map(each => "{names[each]}") == ["a_b_3", "a_b_2", "A_B"]
+}
+
+test "the standard labels get the names that a server expects" {
+  expect assign([], Roles {}).values().join(" ") == "INBOX Sent Drafts Archive Trash Junk \\Flagged"
+}
+
+test "no keyword marks mail as spam" {
+  used = label_list("Jünk")
+  expect assign(used, Roles { keywords: Set.of(used) })[used[0]] == "Junk_2"
+}
+
+// Titles are built from few pieces, so that their names often clash.
+table Piece | text: Str {
+  letter    | "a"
+  dot       | "."
+  line      | "_"
+  two       | "2"
+  slash     | "/"
+  trash     | "Trash"
+  space     | " "
+}
+
+test "no two folders share a name, and no two keywords" (titles: List<(List<Piece>, Bool)>) {
+  var used = Set<Label>(), roles = Roles {}
+  for (pieces, is_keyword) in titles {
+    made = label(pieces.first_items(3).map(piece => piece.text).join(""))
+    used.add(made)
+    if is_keyword and made is :custom(_) { roles.keywords.add(made) }
+  }
+
+  names = assign(used.keys(), roles)
+  expect used.all(each => names.has(each))
+  expect Set.of(names.map((each, name) => (roles.role(each), name.lower_ascii()))).size
+    == names.size
+  expect names[:trash] == "Trash" and not names.any((_, name) => name.starts_with("Trash/"))
+}
