@@ -2,29 +2,49 @@
 import cli
 import io
 import system
-import ./conversations
 import ./export
 import ./labels { Spellings }
+import ./manifest
 import ./messages
+import ./plans { Plan }
 
 // Plans the move of a mailbox with labels onto a server with folders.
 data Options {
   export: cli.FileOrDash,  // the list of messages as JSON Lines, or - for standard input
+  manifest: cli.File?,     // write the delivery manifest here
 }
 
-Options is cli.Cli { export as "EXPORT" }
+Options is cli.Cli { export as "EXPORT", manifest as "-o --manifest FILE" }
+
+type UsageError { reason: Text }
+
+fn save_manifest(plan: Plan, path: Path) {
+  io.save_with(
+    path,
+    add => for delivery in plan.deliveries {
+      add(manifest.line(plan, delivery))
+      add("\n")
+    },
+  )
+}
 
 fn run(options: Options) {
+  if options.export.path() is some(input)
+      and options.manifest is some(output)
+      and io.is_same_file(input, output.path()) {
+    fail UsageError { reason: "the manifest would overwrite the export" }
+  }
+
   var spellings = Spellings()
   listed = export.parse(io.reader_or_stdin(options.export.path()).read_all(), edit spellings)
   for id in messages.conflicting_ids(listed) {
     Log.line("refolder: warning: merged lines for {id} that differ in size, read state or trash")
   }
 
-  merged = messages.merge_duplicates(listed)
-  conversation_count = conversations.group(merged).all.size
+  plan = plans.make(listed)
+  if options.manifest is some(file) { save_manifest(plan, file.path()) }
   Console.print(
-    "{merged.size.with_noun("message")} in {conversation_count.with_noun("conversation")}"
+    "{plan.deliveries.size.with_noun("message")} in {plan.conversation_count.with_noun("conversation")}"
   )
 }
 
@@ -38,6 +58,7 @@ fn main() -> u8 {
   run(options) catch e {
     return match e {
       export.InvalidLine(line) => report_error(1, "line {line.number}: {line.reason}")
+      UsageError(error) => report_error(2, error.reason)
       io.Error(error) => report_error(2, "{error}")
     }
   }

@@ -1,5 +1,7 @@
 // These tests run the real main on a simulated machine.
-import server/scenarios { CommandResult, run_command }
+import server/scenarios {
+  CommandResult, check_all_or_nothing, check_concurrent, read_file, run_command, write_file,
+}
 
 const mail = [
   `{"id":"a","size":100,"read":true,"labels":["Work","Tax 2026"]}`,
@@ -37,5 +39,39 @@ test "lines that disagree about a message get a warning" with scenarios {
       stdout: run_command("mail").stdout,
       stderr: "refolder: warning: merged lines for a that differ in size, read state or trash\n",
     }
+  })
+}
+
+test "the manifest has a line for each message" with scenarios {
+  with_tool(() => {
+    expect run_command("mail -o out") == run_command("mail")
+    expect read_file("out")
+      == [
+        `{"id":"a","size":100,"read":true,"flagged":false,"home":"Work","keywords":[]}`,
+        `{"id":"b","size":20,"read":false,"flagged":true,"home":"Work","keywords":[]}`,
+        `{"id":"c","size":30,"read":true,"flagged":false,"home":"Trash","keywords":[]}`,
+        "",
+      ].join("\n")
+  })
+}
+
+test "the manifest never replaces the export" with scenarios {
+  with_tool(() => {
+    expect run_command("mail -o ./mail") == refusal(2, "the manifest would overwrite the export")
+    expect read_file("mail") == mail
+  })
+}
+
+test "whatever fails, the manifest is the old one or the whole new one" with scenarios {
+  with_tool(() => {
+    write_file("out", "old")
+    check_all_or_nothing("mail -o out")
+  })
+}
+
+test "two runs at once don't mix their manifests" with scenarios {
+  with_tool(() => {
+    write_file("other", mail.lines()[0])
+    check_concurrent("mail -o out", "other -o out")
   })
 }

@@ -24,6 +24,12 @@ pub fn Message.visible_labels(self) -> List<Label> {
   if @is_discarded() { @labels.filter(label => label.is_trash_or_spam()) } else { @labels }
 }
 
+pub fn used_labels(messages: [Message]) -> Set<Label> {
+  var used = Set<Label>()
+  for message in messages { used.extend(message.labels) }
+  used
+}
+
 // How many messages were visible under each label.
 pub type LabelSizes = Map<Label, Int>
 
@@ -58,7 +64,9 @@ pub spec fn stands_for(message: Message, listing: Message) -> Bool {
   message.id == listing.id
     and message.size >= listing.size
     and (listing.is_read or not message.is_read)
-    and (listing.is_discarded() or not message.is_discarded())
+    and if message.labels.has(:trash) or message.labels.has(:spam) {
+      listing.labels.has(:trash) or listing.labels.has(:spam)
+    }
 }
 
 // Returns one message for each id, in the order that the ids first appear.
