@@ -6,11 +6,12 @@ import ./export
 import ./labels { Spellings }
 import ./manifest
 import ./messages
-import ./plans { Plan }
+import ./plans { Plan, Server }
 
 // Plans the move of a mailbox with labels onto a server with folders.
 data Options {
   export: cli.FileOrDash,  // the list of messages as JSON Lines, or - for standard input
+  keywords: Size = 5,      // how many keywords the server offers
   manifest: cli.File?,     // write the delivery manifest here
 }
 
@@ -41,7 +42,7 @@ fn run(options: Options) {
     Log.line("refolder: warning: merged lines for {id} that differ in size, read state or trash")
   }
 
-  plan = plans.make(listed)
+  plan = plans.make(listed, Server { keyword_limit: options.keywords })
   if options.manifest is some(file) { save_manifest(plan, file.path()) }
   Console.print(
     "{plan.deliveries.size.with_noun("message")} in {plan.conversation_count.with_noun("conversation")}"

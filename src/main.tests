@@ -47,7 +47,7 @@ test "the manifest has a line for each message" with scenarios {
     expect run_command("mail -o out") == run_command("mail")
     expect read_file("out")
       == [
-        `{"id":"a","size":100,"read":true,"flagged":false,"home":"Work","keywords":[]}`,
+        `{"id":"a","size":100,"read":true,"flagged":false,"home":"Work","keywords":["Tax_2026"]}`,
         `{"id":"b","size":20,"read":false,"flagged":true,"home":"Work","keywords":[]}`,
         `{"id":"c","size":30,"read":true,"flagged":false,"home":"Trash","keywords":[]}`,
         "",

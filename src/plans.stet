@@ -1,6 +1,7 @@
 // Puts the steps of planning together.
 import ./conversations
 import ./homes
+import ./keywords
 import ./labels { Label }
 import ./messages { Message }
 import ./names { Names }
@@ -10,7 +11,9 @@ pub data Delivery { message: Message, home: Label }
 
 pub data Plan { deliveries: List<Delivery>, roles: Roles, names: Names, conversation_count: Int }
 
-pub fn make(listed: [Message]) -> Plan {
+pub data Server { keyword_limit: Size }
+
+pub fn make(listed: [Message], server: Server) -> Plan {
   // Every distinct message is delivered exactly once, with its read state, and nothing else is.
   claim every i, a in result.deliveries {
     every j, b in result.deliveries { i == j or a.message.id != b.message.id }
@@ -31,10 +34,13 @@ pub fn make(listed: [Message]) -> Plan {
     if delivery.home is :trash | :spam { delivery.message.labels.has(delivery.home) }
   }
 
+  claim result.roles.keywords.size <= server.keyword_limit
+
   merged = messages.merge_duplicates(listed)
   sizes = messages.label_sizes(merged)
   grouped = conversations.group(merged)
-  roles = Roles {}
+  var roles = Roles {}
+  keywords.choose(edit roles, grouped.all, sizes, server.keyword_limit, :keep_folders)
   chosen = homes.choose(merged, grouped, roles, sizes)
   deliveries = List.filled_by(merged.size, at => Delivery { message: merged[at], home: chosen[at] })
   Plan {
