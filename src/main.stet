@@ -1,7 +1,9 @@
 // The command line, the files and the exit codes. No other module uses a port.
 import cli
 import io
+import settings
 import system
+import ./copies
 import ./export
 import ./labels { Spellings }
 import ./manifest
@@ -11,13 +13,22 @@ import ./plans { Plan, Server }
 // Plans the move of a mailbox with labels onto a server with folders.
 data Options {
   export: cli.FileOrDash,  // the list of messages as JSON Lines, or - for standard input
+  budget: Text,            // the most that all the mail may take, such as 500MB or 20GiB
   keywords: Size = 5,      // how many keywords the server offers
   manifest: cli.File?,     // write the delivery manifest here
 }
 
-Options is cli.Cli { export as "EXPORT", manifest as "-o --manifest FILE" }
+Options is cli.Cli {
+  export as "EXPORT", budget as "--budget SIZE", manifest as "-o --manifest FILE"
+}
 
 type UsageError { reason: Text }
+
+fn parse_budget(text: Str) -> Size {
+  bytes = settings.SizeBase.decimal.parse_size(text)
+    else fail UsageError { reason: "--budget has to be a size, such as 500MB or 20GiB" }
+  Size.of(bytes) else fail UsageError { reason: "--budget can't be over 64PiB" }
+}
 
 fn save_manifest(plan: Plan, path: Path) {
   io.save_with(
@@ -30,6 +41,7 @@ fn save_manifest(plan: Plan, path: Path) {
 }
 
 fn run(options: Options) {
+  server = Server { budget: parse_budget(options.budget), keyword_limit: options.keywords }
   if options.export.path() is some(input)
       and options.manifest is some(output)
       and io.is_same_file(input, output.path()) {
@@ -42,7 +54,7 @@ fn run(options: Options) {
     Log.line("refolder: warning: merged lines for {id} that differ in size, read state or trash")
   }
 
-  plan = plans.make(listed, Server { keyword_limit: options.keywords })
+  plan = plans.make(listed, server)
   if options.manifest is some(file) { save_manifest(plan, file.path()) }
   Console.print(
     "{plan.deliveries.size.with_noun("message")} in {plan.conversation_count.with_noun("conversation")}"
@@ -59,6 +71,10 @@ fn main() -> u8 {
   run(options) catch e {
     return match e {
       export.InvalidLine(line) => report_error(1, "line {line.number}: {line.reason}")
+      copies.BudgetTooSmall(short) => report_error(
+        1,
+        "the budget is too small: the mail needs {short.needed} bytes before any copies",
+      )
       UsageError(error) => report_error(2, error.reason)
       io.Error(error) => report_error(2, "{error}")
     }

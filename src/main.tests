@@ -19,24 +19,28 @@ fn refusal(exit_code: u8, message: Str) -> CommandResult {
 
 test "the export comes from a file or from standard input" with scenarios {
   with_tool(() => {
-    expect run_command("mail") == CommandResult { stdout: "3 messages in 1 conversation\n" }
-    expect run_command("-", input: mail) == run_command("mail")
+    expect run_command("mail --budget 1kB")
+      == CommandResult { stdout: "3 messages in 1 conversation\n" }
+    expect run_command("- --budget 1kB", input: mail) == run_command("mail --budget 1kB")
   })
 }
 
 test "an export that's missing or damaged is refused" with scenarios {
   with_tool(() => {
-    expect run_command("x") == refusal(2, `"x": no such file or folder`)
-    expect run_command("-", input: `{"id":"a","size":1,"labels":[]}`)
+    expect run_command("x --budget 1kB") == refusal(2, `"x": no such file or folder`)
+    expect run_command("- --budget 1kB", input: `{"id":"a","size":1,"labels":[]}`)
       == refusal(1, `line 1: "read": is needed`)
   })
 }
 
 test "lines that disagree about a message get a warning" with scenarios {
   with_tool(() => {
-    run = run_command("-", input: mail + "\n" + `{"id":"a","size":99,"read":true,"labels":[]}`)
+    run = run_command(
+      "- --budget 1kB",
+      input: mail + "\n" + `{"id":"a","size":99,"read":true,"labels":[]}`,
+    )
     expect run == CommandResult {
-      stdout: run_command("mail").stdout,
+      stdout: run_command("mail --budget 1kB").stdout,
       stderr: "refolder: warning: merged lines for a that differ in size, read state or trash\n",
     }
   })
@@ -44,12 +48,12 @@ test "lines that disagree about a message get a warning" with scenarios {
 
 test "the manifest has a line for each message" with scenarios {
   with_tool(() => {
-    expect run_command("mail -o out") == run_command("mail")
+    expect run_command("mail --budget 1kB -o out") == run_command("mail --budget 1kB")
     expect read_file("out")
       == [
-        `{"id":"a","size":100,"read":true,"flagged":false,"home":"Work","keywords":["Tax_2026"]}`,
-        `{"id":"b","size":20,"read":false,"flagged":true,"home":"Work","keywords":[]}`,
-        `{"id":"c","size":30,"read":true,"flagged":false,"home":"Trash","keywords":[]}`,
+        `{"id":"a","size":100,"read":true,"flagged":false,"home":"Work","copies":[],"keywords":["Tax_2026"]}`,
+        `{"id":"b","size":20,"read":false,"flagged":true,"home":"Work","copies":["Sent"],"keywords":[]}`,
+        `{"id":"c","size":30,"read":true,"flagged":false,"home":"Trash","copies":[],"keywords":[]}`,
         "",
       ].join("\n")
   })
@@ -57,7 +61,8 @@ test "the manifest has a line for each message" with scenarios {
 
 test "the manifest never replaces the export" with scenarios {
   with_tool(() => {
-    expect run_command("mail -o ./mail") == refusal(2, "the manifest would overwrite the export")
+    expect run_command("mail --budget 1kB -o ./mail")
+      == refusal(2, "the manifest would overwrite the export")
     expect read_file("mail") == mail
   })
 }
@@ -65,13 +70,24 @@ test "the manifest never replaces the export" with scenarios {
 test "whatever fails, the manifest is the old one or the whole new one" with scenarios {
   with_tool(() => {
     write_file("out", "old")
-    check_all_or_nothing("mail -o out")
+    check_all_or_nothing("mail --budget 1kB -o out")
   })
 }
 
 test "two runs at once don't mix their manifests" with scenarios {
   with_tool(() => {
     write_file("other", mail.lines()[0])
-    check_concurrent("mail -o out", "other -o out")
+    check_concurrent("mail --budget 1kB -o out", "other --budget 1kB -o out")
+  })
+}
+
+test "a budget that can't be used is refused, and nothing is written" with scenarios {
+  with_tool(() => {
+    expect run_command("mail --budget 149 -o out")
+      == refusal(1, "the budget is too small: the mail needs 150 bytes before any copies")
+    expect run_command("mail --budget {each("lots", "-1")} -o out")
+      == refusal(2, "--budget has to be a size, such as 500MB or 20GiB")
+    expect run_command("mail --budget 65PiB -o out") == refusal(2, "--budget can't be over 64PiB")
+    expect read_file("out") is none
   })
 }

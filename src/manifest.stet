@@ -1,6 +1,8 @@
 // The delivery manifest, which has a JSON object on a line for each message.
 import json { Json }
-import ./plans { Delivery, Plan }
+import ./deliveries { Delivery }
+import ./labels { Label }
+import ./plans { Plan }
 
 pub data Entry is Json {
   id: Text,
@@ -8,6 +10,7 @@ pub data Entry is Json {
   read: Bool,
   flagged: Bool,
   home: Text,
+  copies: List<Text>,
   keywords: List<Text>,
 }
 
@@ -18,17 +21,21 @@ pub fn line(plan: Plan, delivery: Delivery) -> Text {
     and entry.size == delivery.message.size
     and entry.read == delivery.message.is_read
     and entry.home == plan.names[delivery.home]
+    and entry.copies.size == delivery.copies.size
 
   message = delivery.message
+  keywords = message.labels.filter(label => plan.roles.role(label) is :keyword)
   json.encode(Entry {
     id: message.id,
     size: message.size,
     read: message.is_read,
     flagged: message.labels.has(:starred),
     home: plan.names[delivery.home],
-    keywords: message.labels
-      .filter(label => plan.roles.role(label) is :keyword)
-      .map(label => "{plan.names[label]}")
-      .sorted(),
+    copies: sorted_names(plan, delivery.copies),
+    keywords: sorted_names(plan, keywords),
   })
+}
+
+fn sorted_names(plan: Plan, named: [Label]) -> List<Text> {
+  named.map(label => "{plan.names[label]}").sorted()
 }

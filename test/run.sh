@@ -19,10 +19,10 @@ expect_text() {
 }
 
 echo '{"id":"a","size":100,"read":true,"labels":["Work","Tax"]}' > in
-expect_exit 0 "$PROGRAM" in
+expect_exit 0 "$PROGRAM" in --budget 1kB
 expect_text out '1 message'
 
-expect_exit 2 "$PROGRAM" missing
+expect_exit 2 "$PROGRAM" missing --budget 1kB
 expect_text err 'no such file or folder'
 
 expect_exit 0 "$PROGRAM" --help

@@ -1,0 +1,74 @@
+// Spends the space that the main homes leave on extra copies.
+import ./deliveries { Delivery, stored_bytes }
+import ./labels { Label }
+import ./messages { LabelSizes }
+import ./roles { Roles }
+
+pub data Usage {
+  home_bytes: Size,
+  total_bytes: Size,
+  ideal_bytes: i128,  // The total if every copy that's wanted were made.
+}
+
+pub fn Usage.is_short(self) -> Bool { @ideal_bytes > @total_bytes }
+
+pub data BudgetTooSmall { needed: i128 }
+
+// A folder that lacks the message at a position.
+data Gap { at: Size, folder: Label, cost: i128 }
+
+pub fn add(edit planned: List<Delivery>, roles: Roles, sizes: LabelSizes, budget: Size) -> Usage {
+  proved require every delivery in planned { delivery.copies.is_empty() }
+  claim fails == (stored_bytes(old planned) > budget)
+  claim if succeeds {
+    result.total_bytes == stored_bytes(planned) and result.total_bytes <= budget
+  }
+
+  claim only_copies_differ(planned, old planned)
+  claim every delivery in planned { delivery.has_fitting_copies() }
+
+  needed = planned.sum(delivery => i128(delivery.message.size))
+  if needed > budget { fail BudgetTooSmall { needed } }
+
+  home_bytes = Size(needed)
+  wanted = gaps(planned, roles, sizes)
+  var total_bytes = home_bytes
+  for gap in wanted {
+    invariant total_bytes == stored_bytes(planned) and total_bytes <= budget
+    invariant only_copies_differ(planned, old planned)
+    invariant every delivery in planned { delivery.has_fitting_copies() }
+
+    size = planned[gap.at].message.size
+    if size > budget - total_bytes { continue }
+    total_bytes += size
+    planned[gap.at].copies.push(gap.folder)
+  }
+
+  ideal_bytes = needed + wanted.sum(gap => i128(planned[gap.at].message.size))
+  Usage { home_bytes, total_bytes, ideal_bytes }
+}
+
+pub spec fn only_copies_differ(a: [Delivery], b: [Delivery]) -> Bool {
+  a.size == b.size
+    and every i in 0..a.size { a[i].message == b[i].message and a[i].home == b[i].home }
+}
+
+// Returns first the gaps that raise a label's percentage most for their bytes, so that a huge label
+// can't starve a small one. Trash and spam aren't copied, since that would bring them back.
+fn gaps(planned: [Delivery], roles: Roles, sizes: LabelSizes) -> List<Gap> {
+  claim every gap in result {
+    gap.at < planned.size and planned[gap.at].may_copy_to(gap.folder)
+  }
+
+  var found = List<Gap>()
+  for at, delivery in planned {
+    message = delivery.message
+    if message.is_discarded() { continue }
+    for folder in message.labels {
+      if folder == delivery.home or roles.role(folder) is not :folder { continue }
+      found.push(Gap { at, folder, cost: i128(message.size) * sizes[folder] })
+    }
+  }
+
+  found.sorted_by(gap => (gap.cost, planned[gap.at].message.id[..], gap.folder.title()))
+}
