@@ -22,6 +22,16 @@ pub fn group(messages: [Message]) -> Conversations {
   Conversations { all: by_root.values(), of_message }
 }
 
+// Counts the conversations that have more than one home, given each message's.
+pub fn Conversations.split_count(self, homes: [Label]) -> Int {
+  var first_home = Map<Size, Label>(), split = Set<Size>()
+  for at, conversation in @of_message {
+    if first_home.get_or_insert(conversation, homes[at]) != homes[at] { split.add(conversation) }
+  }
+
+  split.size
+}
+
 fn Conversation.count_in(edit self, message: Message) {
   if message.fixed_home() is not none { return }
   @size += 1

@@ -9,6 +9,7 @@ import ./labels { Spellings }
 import ./manifest
 import ./messages
 import ./plans { Plan, Server }
+import ./report
 
 // Plans the move of a mailbox with labels onto a server with folders.
 data Options {
@@ -56,9 +57,7 @@ fn run(options: Options) {
 
   plan = plans.make(listed, server)
   if options.manifest is some(file) { save_manifest(plan, file.path()) }
-  Console.print(
-    "{plan.deliveries.size.with_noun("message")} in {plan.conversation_count.with_noun("conversation")}"
-  )
+  io.with_stdout(add => add(report.render(plan, server)))
 }
 
 // Prints the message on standard error, with any control characters escaped, and returns the code.

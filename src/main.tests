@@ -9,6 +9,37 @@ const mail = [
   `{"id":"c","size":30,"read":true,"labels":["Work","Trash"],"in_reply_to":"b"}`,
 ].join("\n")
 
+const roomy_report = """
+  Mail      3 messages in 1 conversation
+  Split     1 conversation, by drafts, trash or spam
+  Keywords  1 of 5
+  Space     170 B of 1.0 kB, with 20 B for 1 copy
+
+  Label     Becomes           Complete  Found  Missing  Copies  Guests  Discarded
+  Sent      folder Sent           100%      1        0       1       0          0
+  Starred   flag \\Flagged         100%      1        0       0       0          0
+  Tax 2026  keyword Tax_2026      100%      1        0       0       0          0
+  Trash     folder Trash          100%      1        0       0       0          0
+  Work      folder Work           100%      2        0       0       0          1
+
+  """
+
+const tight_report = """
+  Mail      3 messages in 1 conversation
+  Split     1 conversation, by drafts, trash or spam
+  Keywords  0 of 0
+  Space     150 B of 150 B, with 0 B for 0 copies
+            A budget of 270 bytes would fit every copy.
+
+  Label     Becomes          Complete  Found  Missing  Copies  Guests  Discarded
+  Sent      folder Sent            0%      0        1       0       0          0
+  Starred   flag \\Flagged        100%      1        0       0       0          0
+  Tax 2026  folder Tax 2026        0%      0        1       0       0          0
+  Trash     folder Trash         100%      1        0       0       0          0
+  Work      folder Work          100%      2        0       0       0          1
+
+  """
+
 fn with_tool(scene: fn()) {
   scenarios.run(main, autostart: false, files: [("mail", mail)], scene)
 }
@@ -19,8 +50,7 @@ fn refusal(exit_code: u8, message: Str) -> CommandResult {
 
 test "the export comes from a file or from standard input" with scenarios {
   with_tool(() => {
-    expect run_command("mail --budget 1kB")
-      == CommandResult { stdout: "3 messages in 1 conversation\n" }
+    expect run_command("mail --budget 1kB") == CommandResult { stdout: roomy_report }
     expect run_command("- --budget 1kB", input: mail) == run_command("mail --budget 1kB")
   })
 }
@@ -89,5 +119,19 @@ test "a budget that can't be used is refused, and nothing is written" with scena
       == refusal(2, "--budget has to be a size, such as 500MB or 20GiB")
     expect run_command("mail --budget 65PiB -o out") == refusal(2, "--budget can't be over 64PiB")
     expect read_file("out") is none
+  })
+}
+
+test "the report shows what a tight server loses, and the budget that would mend it"
+    with scenarios {
+  with_tool(() => {
+    expect run_command("mail --budget 150 --keywords 0") == CommandResult { stdout: tight_report }
+  })
+}
+
+test "an empty export gives an empty manifest" with scenarios {
+  with_tool(() => {
+    expect run_command("- --budget 0 -o out").stdout.starts_with("Mail      0 messages")
+    expect read_file("out") == ""
   })
 }

@@ -14,6 +14,7 @@ pub data Plan {
   names: Names,
   usage: Usage,
   conversation_count: Int,
+  split_count: Int,
 }
 
 pub data Server { budget: Size, keyword_limit: Size }
@@ -70,12 +71,14 @@ pub fn make(listed: [Message], server: Server) -> Plan {
     usage = copies.add(edit planned, roles, sizes, server.budget)
   }
 
+  split_count = grouped.split_count(planned.map(delivery => delivery.home))
   Plan {
     deliveries: planned,
     roles,
     names: names.assign(messages.used_labels(merged).keys(), roles),
     usage,
     conversation_count: grouped.all.size,
+    split_count,
   }
 }
 

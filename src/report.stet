@@ -1,0 +1,74 @@
+// Describes a plan for a person.
+import printf
+import unicode { Align }
+import ./coverage { Coverage }
+import ./labels { Label }
+import ./plans { Plan, Server }
+
+pub fn render(plan: Plan, server: Server) -> Text {
+  summary(plan, server).join("\n") + "\n\n" + label_table(plan)
+}
+
+fn summary(plan: Plan, server: Server) -> List<Text> {
+  usage = plan.usage
+  message_count = plan.deliveries.size.with_noun("message")
+  conversation_count = plan.conversation_count.with_noun("conversation")
+  copy_count = plan.deliveries.sum(delivery => delivery.copies.size).with_noun("copy", "copies")
+  copy_size = size_text(usage.total_bytes - usage.home_bytes)
+  var lines: List<Text> = [
+    "Mail      {message_count} in {conversation_count}",
+    "Split     {plan.split_count.with_noun("conversation")}, by drafts, trash or spam",
+    "Keywords  {plan.roles.keywords.size} of {server.keyword_limit}",
+    "Space     {size_text(usage.total_bytes)} of {size_text(server.budget)}, with {copy_size} for {copy_count}",
+  ]
+
+  if usage.is_short() {
+    lines.push("          A budget of {usage.ideal_bytes} bytes would fit every copy.")
+  }
+
+  lines
+}
+
+fn size_text(bytes: Int) -> Text { printf.format_size(bytes, :decimal) }
+
+const headings: List<Text> = [
+  "Label", "Becomes", "Complete", "Found", "Missing", "Copies", "Guests", "Discarded",
+]
+
+const alignments: List<Align> = [:left, :left, :right, :right, :right, :right, :right, :right]
+
+fn label_table(plan: Plan) -> Text {
+  measured = coverage.measure(plan.deliveries, plan.roles)
+  var rows: List<List<Text>> = [headings]
+  for label in measured.keys().sorted_by(each => unicode.name_key(each.title())) {
+    rows.push(row(plan, label, measured[label]))
+  }
+
+  unicode.format_table(rows, alignments)
+}
+
+fn row(plan: Plan, label: Label, counts: Coverage) -> List<Text> {
+  var cells: List<Text> = [
+    label.title(),
+    destination(plan, label),
+    percentage(counts.found(), counts.total()),
+  ]
+  for count in [counts.found(), counts.missing, counts.copied, counts.guests, counts.discarded] {
+    cells.push(count.with_commas())
+  }
+
+  cells
+}
+
+fn destination(plan: Plan, label: Label) -> Text {
+  "{plan.roles.role(label).name} {plan.names[label]}"
+}
+
+// Rounds down, so that 100% means that nothing is missing.
+fn percentage(found: Int, total: Int) -> Text {
+  if total == 0 { "-" } else { "{found * 100 / total}%" }
+}
+
+expect percentage(9999, 10_000) == "99%"
+expect percentage(3, 3) == "100%"
+expect percentage(0, 0) == "-"
