@@ -5,11 +5,12 @@ import settings
 import system
 import ./copies
 import ./export
-import ./labels { Spellings }
+import ./labels { Label, Spellings }
 import ./manifest
 import ./messages
 import ./plans { Plan, Server }
 import ./report
+import ./roles { Role, Roles }
 
 // Plans the move of a mailbox with labels onto a server with folders.
 data Options {
@@ -17,10 +18,18 @@ data Options {
   budget: Text,            // the most that all the mail may take, such as 500MB or 20GiB
   keywords: Size = 5,      // how many keywords the server offers
   manifest: cli.File?,     // write the delivery manifest here
+  as_folder: List<Text>,   // make this label a folder
+  as_keyword: List<Text>,  // make this label a keyword
+  drop: List<Text>,        // spend no folder, keyword or space on this label
 }
 
 Options is cli.Cli {
-  export as "EXPORT", budget as "--budget SIZE", manifest as "-o --manifest FILE"
+  export as "EXPORT",
+  budget as "--budget SIZE",
+  manifest as "-o --manifest FILE",
+  as_folder as "--as-folder LABEL",
+  as_keyword as "--as-keyword LABEL",
+  drop as "--drop LABEL"
 }
 
 type UsageError { reason: Text }
@@ -29,6 +38,31 @@ fn parse_budget(text: Str) -> Size {
   bytes = settings.SizeBase.decimal.parse_size(text)
     else fail UsageError { reason: "--budget has to be a size, such as 500MB or 20GiB" }
   Size.of(bytes) else fail UsageError { reason: "--budget can't be over 64PiB" }
+}
+
+fn pinned_roles(options: Options, used: Set<Label>, edit spellings: Spellings) -> Roles {
+  var pins = Roles {}
+  for (role, names) in [
+    (Role.folder, options.as_folder),
+    (Role.keyword, options.as_keyword),
+    (Role.dropped, options.drop),
+  ] {
+    for name in names {
+      label = spellings.resolve(name)
+      if not used.has(label) { fail unknown_label(name) }
+      pins.pin(label, role) catch e { fail UsageError { reason: "\"{name}\" {e.reason}" } }
+    }
+  }
+
+  if pins.keywords.size > options.keywords {
+    fail UsageError { reason: "--as-keyword names more labels than --keywords allows" }
+  }
+
+  pins
+}
+
+fn unknown_label(name: Str) -> UsageError {
+  UsageError { reason: "no message has the label \"{name}\"" }
 }
 
 fn save_manifest(plan: Plan, path: Path) {
@@ -55,7 +89,8 @@ fn run(options: Options) {
     Log.line("refolder: warning: merged lines for {id} that differ in size, read state or trash")
   }
 
-  plan = plans.make(listed, server)
+  pins = pinned_roles(options, messages.used_labels(listed), edit spellings)
+  plan = plans.make(listed, server, pins)
   if options.manifest is some(file) { save_manifest(plan, file.path()) }
   io.with_stdout(add => add(report.render(plan, server)))
 }

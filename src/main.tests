@@ -135,3 +135,31 @@ test "an empty export gives an empty manifest" with scenarios {
     expect read_file("out") == ""
   })
 }
+
+// Returns a label's row in the report, without its padding.
+fn row_of(title: Str, options: Str) -> Text? {
+  printed = run_command("mail --budget 1kB {options}").stdout
+  row = try printed.lines().first_where(line => line.starts_with("{title}  "))
+  row.words().list().join(" ")
+}
+
+test "the user may choose what a label becomes" with scenarios {
+  with_tool(() => {
+    expect row_of("Tax 2026", "--as-folder 'tax 2026'") == "Tax 2026 folder Tax 2026 100% 1 0 0 1 0"
+    expect row_of("Sent", "--as-keyword Sent") == "Sent keyword Sent 100% 1 0 0 0 0"
+    expect row_of("Work", "--drop Work") == "Work dropped 0% 0 2 0 0 1"
+  })
+}
+
+test "a choice that can't be followed is refused" with scenarios {
+  with_tool(() => {
+    expect run_command("mail --budget 1kB --drop Wrok")
+      == refusal(2, `no message has the label "Wrok"`)
+    expect run_command("mail --budget 1kB --drop Trash")
+      == refusal(2, `"Trash" has a fixed meaning on the server`)
+    expect run_command("mail --budget 1kB --as-folder Work --drop work")
+      == refusal(2, `"work" can only become one thing`)
+    expect run_command("mail --budget 1kB --keywords 0 --as-keyword Work")
+      == refusal(2, "--as-keyword names more labels than --keywords allows")
+  })
+}

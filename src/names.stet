@@ -38,7 +38,11 @@ pub fn assign(used: [Label], roles: Roles) -> Names {
 
 fn preferred_name(label: Label, roles: Roles) -> Text {
   match roles.role(label) {
-    :folder => if label is :custom(title) { folder_name(title) } else { standard_folder(label) }
+    :folder | :dropped => if label is :custom(title) {
+      folder_name(title)
+    } else {
+      standard_folder(label)
+    }
     :keyword => keyword_name(label.title())
     :flag => "\\Flagged"
   }

@@ -19,7 +19,9 @@ pub data Plan {
 
 pub data Server { budget: Size, keyword_limit: Size }
 
-pub fn make(listed: [Message], server: Server) -> Plan {
+pub fn make(listed: [Message], server: Server, pins: Roles = Roles {}) -> Plan {
+  proved require pins.keywords.size <= server.keyword_limit
+
   // It's refused only if the budget can't hold each message once.
   claim fails == (messages.merge_duplicates(listed).sum(message => message.size) > server.budget)
 
@@ -59,7 +61,7 @@ pub fn make(listed: [Message], server: Server) -> Plan {
   sizes = messages.label_sizes(merged)
   grouped = conversations.group(merged)
 
-  var roles = Roles {}
+  var roles = pins
   keywords.choose(edit roles, grouped.all, sizes, server.keyword_limit, :keep_folders)
   var planned = send_home(merged, grouped, roles, sizes)
   var usage = copies.add(edit planned, roles, sizes, server.budget)

@@ -61,7 +61,8 @@ fn row(plan: Plan, label: Label, counts: Coverage) -> List<Text> {
 }
 
 fn destination(plan: Plan, label: Label) -> Text {
-  "{plan.roles.role(label).name} {plan.names[label]}"
+  role = plan.roles.role(label)
+  if role is :dropped { "dropped" } else { "{role.name} {plan.names[label]}" }
 }
 
 // Rounds down, so that 100% means that nothing is missing.

@@ -2,16 +2,40 @@
 import ./labels { Label }
 
 // A flag is IMAP's own \Flagged, which doesn't use up a keyword.
-pub type Role = folder | keyword | flag
+pub type Role = folder | keyword | flag | dropped
 
-pub data Roles { keywords: Set<Label> = Set() }
+pub data Roles {
+  keywords: Set<Label> = Set(),
+  dropped: Set<Label> = Set(),
+  pinned: Set<Label> = Set(),  // The labels whose role the user chose.
+}
 
 pub fn Roles.role(self, label: Label) -> Role {
   if label is :starred { return :flag }
-  if @keywords.has(label) { :keyword } else { :folder }
+  if @keywords.has(label) { return :keyword }
+  if @dropped.has(label) { :dropped } else { :folder }
 }
 
 // Whether planning may turn this label into a keyword.
 pub fn Roles.is_open_to_choice(self, label: Label) -> Bool {
-  label is :custom(_) and @role(label) is :folder
+  label is :custom(_) and @role(label) is :folder and not @pinned.has(label)
+}
+
+pub table PinError | reason: Str {
+  fixed_role       | "has a fixed meaning on the server"
+  two_roles        | "can only become one thing"
+}
+
+pub fn Roles.pin(edit self, label: Label, role: Role) {
+  require role is not :flag
+  claim if succeeds { @role(label) == role and not @is_open_to_choice(label) }
+
+  if role != @role(label) {
+    if label is :drafts | :trash | :spam | :starred { fail PinError.fixed_role }
+    if @pinned.has(label) { fail PinError.two_roles }
+  }
+
+  @pinned.add(label)
+  if role is :keyword { @keywords.add(label) } else { @keywords.swap_remove(label) }
+  if role is :dropped { @dropped.add(label) } else { @dropped.swap_remove(label) }
 }
