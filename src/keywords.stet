@@ -30,7 +30,7 @@ pub fn choose(
   }
 
   while roles.keywords.size < limit {
-    keyword = worthiest(worth, roles) else break
+    keyword = worthiest(worth, roles, sizes) else break
     roles.keywords.add(keyword)
     for at in entered.get(keyword) else continue {
       edit candidates = contests[at]
@@ -53,7 +53,8 @@ fn correction(candidates: [Candidate], goal: Goal) -> (Label, Int)? {
   (home.folder, home.votes - true_worth)
 }
 
-fn worthiest(worth: Map<Label, Int>, roles: Roles) -> Label? {
+// A tie goes to the rarer label, so that the broader one stays a folder.
+fn worthiest(worth: Map<Label, Int>, roles: Roles, sizes: LabelSizes) -> Label? {
   open = worth.keys().filter(label => roles.is_open_to_choice(label) and worth[label] > 0)
-  open.min_by(label => (-worth[label], label.title()))
+  open.min_by(label => (-worth[label], sizes[label], label.title()))
 }

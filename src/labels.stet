@@ -36,16 +36,30 @@ pub fn standard_label(name: Str) -> Label? {
 }
 
 // Gives all the spellings of a label, such as "Work" and "work ", the one that was seen first.
-pub type Spellings { by_key: Map<Text, Label> }
+pub type Spellings {
+  by_key: Map<Text, Label> = Map(),
+  renames: Map<Text, Text>,
+  seen: Set<Text> = Set(),
+}
 
-pub fn Spellings.new() -> Spellings { Spellings { by_key: Map() } }
+// Each rename is an old name and a new one. They don't chain, so two labels can trade names.
+pub fn Spellings.new(renames: [(Text, Text)] = []) -> Spellings {
+  Spellings {
+    renames: Map.of(renames, ((old_name, new_name)) => (unicode.name_key(old_name), new_name)),
+  }
+}
 
-pub fn Spellings.resolve(edit self, name: Str) -> Label {
+pub fn Spellings.resolve(edit self, old_name: Str) -> Label {
+  old_key = unicode.name_key(old_name)
+  name: Str = @renames.get(old_key) else old_name
+  @seen.add(old_key)
   @by_key.get_or_insert_by(
     unicode.name_key(name),
     () => standard_label(name) else :custom(unicode.trim(name)),
   )
 }
+
+pub fn Spellings.has_seen(self, name: Str) -> Bool { @seen.has(unicode.name_key(name)) }
 
 test "a standard label is known by each service's name for it" {
   expect standard_label(each("Trash", " TRASH", "[Gmail]/Bin", "\\Trash", "Deleted Items"))
@@ -60,4 +74,13 @@ test "spellings that differ in case, spaces or Unicode form are one label" {
   expect spellings.resolve("CAFE\u{301}") == :custom("Café")
   expect spellings.resolve("Cafe") == :custom("Cafe")
   expect spellings.resolve("INBOX") == :inbox
+}
+
+test "a rename can merge labels, swap them or make one standard" {
+  var spellings = Spellings([("Job", "work"), ("A", "B"), ("B", "A"), ("Papierkorb", "Trash")])
+  expect spellings.resolve("Work") == :custom("Work")
+  expect spellings.resolve("JOB") == :custom("Work")
+  expect spellings.resolve("A") == :custom("B")
+  expect spellings.resolve("B") == :custom("A")
+  expect spellings.resolve("Papierkorb") == :trash
 }

@@ -3,24 +3,26 @@ import cli
 import io
 import settings
 import system
+import unicode
 import ./copies
 import ./export
 import ./labels { Label, Spellings }
 import ./manifest
-import ./messages
+import ./messages { Message }
 import ./plans { Plan, Server }
 import ./report
 import ./roles { Role, Roles }
 
 // Plans the move of a mailbox with labels onto a server with folders.
 data Options {
-  export: cli.FileOrDash,  // the list of messages as JSON Lines, or - for standard input
-  budget: Text,            // the most that all the mail may take, such as 500MB or 20GiB
-  keywords: Size = 5,      // how many keywords the server offers
-  manifest: cli.File?,     // write the delivery manifest here
-  as_folder: List<Text>,   // make this label a folder
-  as_keyword: List<Text>,  // make this label a keyword
-  drop: List<Text>,        // spend no folder, keyword or space on this label
+  export: cli.FileOrDash,      // the list of messages as JSON Lines, or - for standard input
+  budget: Text,                // the most that all the mail may take, such as 500MB or 20GiB
+  keywords: Size = 5,          // how many keywords the server offers
+  manifest: cli.File?,         // write the delivery manifest here
+  as_folder: List<Text>,       // make this label a folder
+  as_keyword: List<Text>,      // make this label a keyword
+  drop: List<Text>,            // spend no folder, keyword or space on this label
+  rename: List<(Text, Text)>,  // read the label OLD as NEW, as in Papierkorb=Trash
 }
 
 Options is cli.Cli {
@@ -29,7 +31,8 @@ Options is cli.Cli {
   manifest as "-o --manifest FILE",
   as_folder as "--as-folder LABEL",
   as_keyword as "--as-keyword LABEL",
-  drop as "--drop LABEL"
+  drop as "--drop LABEL",
+  rename as "--rename OLD=NEW"
 }
 
 type UsageError { reason: Text }
@@ -38,6 +41,30 @@ fn parse_budget(text: Str) -> Size {
   bytes = settings.SizeBase.decimal.parse_size(text)
     else fail UsageError { reason: "--budget has to be a size, such as 500MB or 20GiB" }
   Size.of(bytes) else fail UsageError { reason: "--budget can't be over 64PiB" }
+}
+
+fn spellings_with(renames: [(Text, Text)]) -> Spellings {
+  var renamed = Set<Text>()
+  for (old_name, new_name) in renames {
+    if unicode.trim(new_name).is_empty() or not renamed.add(unicode.name_key(old_name)) {
+      fail UsageError { reason: "--rename needs exactly one new name for \"{old_name}\"" }
+    }
+  }
+
+  Spellings(renames)
+}
+
+fn read_export(options: Options, edit spellings: Spellings) -> List<Message> {
+  listed = export.parse(io.reader_or_stdin(options.export.path()).read_all(), edit spellings)
+  for (old_name, _) in options.rename {
+    if not spellings.has_seen(old_name) { fail unknown_label(old_name) }
+  }
+
+  for id in messages.conflicting_ids(listed) {
+    Log.line("refolder: warning: merged lines for {id} that differ in size, read state or trash")
+  }
+
+  listed
 }
 
 fn pinned_roles(options: Options, used: Set<Label>, edit spellings: Spellings) -> Roles {
@@ -83,12 +110,8 @@ fn run(options: Options) {
     fail UsageError { reason: "the manifest would overwrite the export" }
   }
 
-  var spellings = Spellings()
-  listed = export.parse(io.reader_or_stdin(options.export.path()).read_all(), edit spellings)
-  for id in messages.conflicting_ids(listed) {
-    Log.line("refolder: warning: merged lines for {id} that differ in size, read state or trash")
-  }
-
+  var spellings = spellings_with(options.rename)
+  listed = read_export(options, edit spellings)
   pins = pinned_roles(options, messages.used_labels(listed), edit spellings)
   plan = plans.make(listed, server, pins)
   if options.manifest is some(file) { save_manifest(plan, file.path()) }

@@ -163,3 +163,13 @@ test "a choice that can't be followed is refused" with scenarios {
       == refusal(2, "--as-keyword names more labels than --keywords allows")
   })
 }
+
+test "a label can be renamed, if it exists and gets one new name" with scenarios {
+  with_tool(() => {
+    expect row_of("Job", "--rename Work=Job") == "Job folder Job 100% 2 0 0 0 1"
+    expect run_command("mail --budget 1kB --rename Wrok=Job")
+      == refusal(2, `no message has the label "Wrok"`)
+    expect run_command("mail --budget 1kB --rename {each("Work=", "Work=A --rename Work=B")}")
+      == refusal(2, `--rename needs exactly one new name for "Work"`)
+  })
+}
