@@ -3,6 +3,8 @@ import server/scenarios {
   CommandResult, check_all_or_nothing, check_concurrent, read_file, run_command, write_file,
 }
 
+import ./model { Sample, Small, Spare, check_against_model }
+
 const mail = [
   `{"id":"a","size":100,"read":true,"labels":["Work","Tax 2026"]}`,
   `{"id":"b","size":20,"read":false,"labels":["Work","Sent","Starred"],"in_reply_to":"a"}`,
@@ -172,4 +174,12 @@ test "a label can be renamed, if it exists and gets one new name" with scenarios
     expect run_command("mail --budget 1kB --rename {each("Work=", "Work=A --rename Work=B")}")
       == refusal(2, `--rename needs exactly one new name for "Work"`)
   })
+}
+
+test "the manifest and the report match a slow model" (
+  samples: List<Sample>,
+  spare: Spare,
+  limit: Small,
+) with scenarios {
+  with_tool(() => check_against_model(samples, spare, limit))
 }

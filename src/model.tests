@@ -1,0 +1,238 @@
+// Runs the whole command on generated mailboxes. Its manifest and report are compared with a slow
+// model of the rules in README.md and NOTES.md, which calls none of the planner's code.
+import json { Json }
+import server/scenarios { read_file, run_command }
+
+// There are few ids and labels, so that duplicates, replies and overlaps are common.
+pub type Id = Int where 0 <= it <= 11
+pub type Small = Int where 0 <= it <= 3
+pub type Spare = Int where 0 <= it <= 12
+
+pub table Tag | title: Str {
+  a           | "A"
+  b           | "B"
+  c           | "C"
+  d           | "D"
+  inbox       | "Inbox"
+  sent        | "Sent"
+}
+
+pub table Shelf | titles: Str {
+  plain         | ""
+  also_plain    | ""
+  starred       | "Starred"
+  archived      | "Archive"
+  draft         | "Drafts"
+  trash         | "Trash"
+  spam          | "Spam"
+}
+
+pub data Sample { id: Id, size: Small, is_read: Bool, tags: List<Tag>, shelf: Shelf, parent: Id? }
+
+data Mail is Json { id: Text, size: Int, read: Bool, labels: List<Text>, references: List<Text> }
+
+data Filed is Json {
+  id: Text,
+  size: Int,
+  read: Bool,
+  flagged: Bool,
+  home: Text,
+  copies: List<Text>,
+  keywords: List<Text>,
+}
+
+fn to_mail(sample: Sample) -> Mail {
+  Mail {
+    id: "{sample.id}",
+    size: sample.size,
+    read: sample.is_read,
+    labels: sample.tags.map(tag => "{tag.title}")
+      + sample.shelf.titles.words().map(word => "{word}"),
+    references: if sample.parent is some(id) { ["{id}"] } else { [] },
+  }
+}
+
+fn Mail.is_binned(self) -> Bool { @labels.has("Trash") or @labels.has("Spam") }
+
+fn folder_of(label: Str) -> Text {
+  match label {
+    "Inbox" => "INBOX"
+    "Spam" => "Junk"
+    else => label
+  }
+}
+
+fn popularity(box: [Mail], label: Text) -> Int {
+  box.count(mail => not mail.is_binned() and mail.labels.has(label))
+}
+
+fn distinct_mail(lines: [Mail]) -> List<Mail> {
+  Set.of(lines.map(line => "{line.id}")).keys().map(id => {
+    same = lines.filter(line => line.id == id)
+    labels = Set.of(same.flat_map(line => line.labels)).keys()
+    Mail {
+      id,
+      size: same.map(line => line.size).max() else panic("the id came from a line"),
+      read: same.all(line => line.read),
+      labels: labels.filter(
+        label => label is not "Trash" | "Spam" or same.all(line => line.is_binned())
+      ),
+      references: same.flat_map(line => line.references),
+    }
+  })
+}
+
+fn thread_of(box: [Mail], start: Mail) -> List<Mail> {
+  var ids = Set.of([start.id])
+  for _ in box {
+    for mail in box {
+      named = mail.references + [mail.id]
+      if named.any(id => ids.has(id)) { ids.extend(named) }
+    }
+  }
+
+  box.filter(mail => ids.has(mail.id))
+}
+
+fn home_of(box: [Mail], mail: Mail, keywords: [Text]) -> Text {
+  for fixed in ["Trash", "Spam", "Drafts"] {
+    if mail.labels.has(fixed) { return fixed }
+  }
+
+  votes = votes_of(box, mail, keywords)
+  votes.min_by(label => (-votes.count(vote => vote == label), popularity(box, label), label[..]))
+    else "Archive"
+}
+
+fn votes_of(box: [Mail], mail: Mail, keywords: [Text]) -> List<Text> {
+  voters =
+    thread_of(box, mail).filter(other => not other.is_binned() and not other.labels.has("Drafts"))
+  is_all_sent = voters.all(voter => voter.labels.has("Sent"))
+  voters
+    .flat_map(voter => voter.labels)
+    .filter(
+      label => label != "Starred" and not keywords.has(label) and (label != "Sent" or is_all_sent)
+    )
+}
+
+fn folders_lacking(box: [Mail], mail: Mail, keywords: [Text]) -> List<Text> {
+  home = home_of(box, mail, keywords)
+  mail.labels.filter(
+    label => not mail.is_binned()
+      and label != home
+      and label != "Starred"
+      and not keywords.has(label)
+  )
+}
+
+// The copies that one more keyword saves, less the messages that it leaves with no folder.
+fn worth_of(box: [Mail], keywords: [Text], label: Text, keeps_folders: Bool) -> Int {
+  more = keywords + [label]
+  saved = box.sum(
+    mail => folders_lacking(box, mail, keywords).size - folders_lacking(box, mail, more).size
+  )
+  if not keeps_folders { return saved }
+  saved - box.count(
+    mail => mail.labels.has(label)
+      and home_of(box, mail, keywords) == label
+      and votes_of(box, mail, more).is_empty()
+  )
+}
+
+fn with_more_keywords(
+  box: [Mail],
+  take keywords: List<Text>,
+  limit: Int,
+  keeps_folders: Bool,
+) -> List<Text> {
+  custom: List<Text> = ["A", "B", "C", "D"]
+  while keywords.size < limit {
+    (loss, _, best) = custom
+      .map(
+        label => (-worth_of(box, keywords, label, keeps_folders), popularity(box, label), "{label}")
+      )
+      .sorted()[0]
+    if loss >= 0 { break }
+    keywords.push(best)
+  }
+
+  keywords
+}
+
+fn expected_manifest(box: [Mail], spare: Int, limit: Int) -> List<Filed> {
+  var keywords = with_more_keywords(box, [], limit, true)
+  if box.sum(mail => mail.size * folders_lacking(box, mail, keywords).size) > spare {
+    keywords = with_more_keywords(box, keywords, limit, false)
+  }
+
+  wanted = box.flat_map(
+    mail => folders_lacking(box, mail, keywords)
+      .map(label => (mail.size * popularity(box, label), "{mail.id}", "{label}", mail.size))
+  )
+  var left = spare, made = List<(Text, Text)>()
+  for (_, id, label, size) in wanted.sorted() {
+    if size > left { continue }
+    left -= size
+    made.push((id, folder_of(label)))
+  }
+
+  box.map(mail => Filed {
+    id: mail.id,
+    size: mail.size,
+    read: mail.read,
+    flagged: mail.labels.has("Starred"),
+    home: folder_of(home_of(box, mail, keywords)),
+    copies: made.filter(pair => pair.0 == mail.id).map(pair => "{pair.1}").sorted(),
+    keywords: mail.labels.filter(label => keywords.has(label)).sorted(),
+  })
+}
+
+fn Filed.shows_under(self, label: Text) -> Bool {
+  folder = folder_of(label)
+  @home == folder
+    or @copies.has(folder)
+    or @keywords.has(label)
+    or (label == "Starred" and @flagged)
+}
+
+fn check_report(report: Str, box: [Mail], manifest: [Filed]) {
+  for label in Set.of(box.flat_map(mail => mail.labels)) {
+    var found = 0, missing = 0
+    for at, mail in box {
+      if not mail.labels.has(label) { continue }
+      if mail.is_binned() and manifest[at].home != folder_of(label) { continue }
+      if manifest[at].shows_under(label) { found += 1 } else { missing += 1 }
+    }
+
+    row = report.lines().first_where(line => line.starts_with("{label} ")) else panic("no row")
+    expect row.words().list()[4..6].join(" ") == "{found} {missing}"
+  }
+}
+
+// Call this inside a scenario that runs main.
+pub fn check_against_model(samples: [Sample], spare: Spare, limit: Small) {
+  lines = samples.map(sample => to_mail(sample))
+  box = distinct_mail(lines)
+  budget = box.sum(mail => mail.size) + spare
+  run = run_command(
+    "- --budget {budget} --keywords {limit} -o out",
+    input: lines.map(line => json.encode(line)).join("\n"),
+  )
+  expect run.exit_code == 0
+
+  saved = read_file("out") else panic("no manifest")
+  manifest = saved.lines().map(line => json.decode_strict<Filed>(line))
+  expect manifest == expected_manifest(box, spare, limit)
+  check_report(run.stdout, box, manifest)
+
+  // These harms are ruled out whatever the model says.
+  expect manifest.sum(filed => filed.size * (1 + filed.copies.size)) <= budget
+  expect Set.of(manifest.flat_map(filed => filed.keywords)).size <= limit
+  for filed in manifest {
+    folders = filed.copies + [filed.home]
+    expect Set.of(folders).size == folders.size
+    if folders.has("Trash") or folders.has("Junk") {
+      expect lines.all(line => line.id != filed.id or line.is_binned())
+    }
+  }
+}
