@@ -54,8 +54,26 @@ fn spellings_with(renames: [(Text, Text)]) -> Spellings {
   Spellings(renames)
 }
 
+fn export_bytes(options: Options) -> List<u8> {
+  if options.export.path() is some(path) {
+    if io.stat(path) is some(source) { refuse_to_overwrite(source, options) }
+    return io.reader(path).read_all()
+  }
+
+  redirected = io.open_stdin() else return io.read_stdin()
+  refuse_to_overwrite(redirected.stat(), options)
+  redirected.read_all()
+}
+
+fn refuse_to_overwrite(source: io.Stat, options: Options) {
+  file = options.manifest else return
+  if io.stat(file.path()) is some(target) and target.is_same_file(source) {
+    fail UsageError { reason: "the manifest would overwrite the export" }
+  }
+}
+
 fn read_export(options: Options, edit spellings: Spellings) -> List<Message> {
-  listed = export.parse(io.reader_or_stdin(options.export.path()).read_all(), edit spellings)
+  listed = export.parse(export_bytes(options), edit spellings)
   for (old_name, _) in options.rename {
     if not spellings.has_seen(old_name) { fail unknown_label(old_name) }
   }
@@ -104,12 +122,6 @@ fn save_manifest(plan: Plan, path: Path) {
 
 fn run(options: Options) {
   server = Server { budget: parse_budget(options.budget), keyword_limit: options.keywords }
-  if options.export.path() is some(input)
-      and options.manifest is some(output)
-      and io.is_same_file(input, output.path()) {
-    fail UsageError { reason: "the manifest would overwrite the export" }
-  }
-
   var spellings = spellings_with(options.rename)
   listed = read_export(options, edit spellings)
   pins = pinned_roles(options, messages.used_labels(listed), edit spellings)

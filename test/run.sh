@@ -22,6 +22,13 @@ echo '{"id":"a","size":100,"read":true,"labels":["Work","Tax"]}' > in
 expect_exit 0 "$PROGRAM" in --budget 1kB
 expect_text out '1 message'
 
+cat in | expect_exit 0 "$PROGRAM" - --budget 1kB -o manifest
+expect_text manifest '"home":"Work","copies":[],"keywords":["Tax"]'
+
+expect_exit 2 "$PROGRAM" - --budget 1kB -o in < in
+expect_text err 'would overwrite the export'
+expect_text in '"labels"'
+
 expect_exit 2 "$PROGRAM" missing --budget 1kB
 expect_text err 'no such file or folder'
 
