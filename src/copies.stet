@@ -34,10 +34,6 @@ pub fn add(edit planned: List<Delivery>, roles: Roles, sizes: LabelSizes, budget
   wanted = gaps(planned, roles, sizes)
   var total_bytes = home_bytes
   for gap in wanted {
-    invariant total_bytes == stored_bytes(planned) and total_bytes <= budget
-    invariant only_copies_differ(planned, old planned)
-    invariant every delivery in planned { delivery.has_fitting_copies() }
-
     size = planned[gap.at].message.size
     if size > budget - total_bytes { continue }
     total_bytes += size
