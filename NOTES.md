@@ -15,3 +15,22 @@
 5. A conversation shares one home, apart from its drafts, trash and spam.
 6. My server is never asked for more keywords than it offers.
 7. The report never counts a message as found under a label unless the manifest puts it there.
+
+## Other rules
+- Ids are compared exactly, so `<a@x>` and `a@x` differ. A blank link is no link.
+- Links join messages through ids that the export lacks, and through trash, spam and drafts.
+- Labels that differ only in case, outer spaces or Unicode form are one label, spelled as it first appears.
+- Standard labels are known by their common English names, with or without `[Gmail]/` or `\`. So Bin and Deleted Items are Trash, and Junk is Spam.
+- For a message that has several, Trash wins over Spam, and Spam over Drafts.
+- A tie between homes or between keywords goes to the rarer label, and then to the first by name. A tie between copies goes by id, and then by label.
+- A keyword is first worth the copies that it saves, less its messages that it leaves with no folder. If the copies then don't all fit, leftover keywords go by the copies saved alone.
+- A copy that doesn't fit is passed over for later ones that do.
+- The budget counts the export's sizes, and none of the server's overhead. kB, MB and GB are powers of 1,000, and KiB, MiB and GiB of 1,024.
+- In a folder's name, `_` replaces `. * % \ "`, control characters, a leading `#` or `~`, and an empty level.
+- A label such as Trash/Keep becomes the folder _Trash/Keep, so that emptying the trash can't take it.
+- A keyword is ASCII and cut to 42 bytes. It's never Junk, NonJunk or NotJunk, which mail clients act on.
+- Names that clash get `_2`, `_3` and so on.
+- Trash, Spam, Drafts and Starred can't be given another role. An option that names a label which no message has is refused.
+- Renames don't chain, so two labels can trade names.
+- Percentages round down, so 100% means that nothing is missing.
+- The manifest is in the export's order. It has to be a regular file, and not the export itself.
