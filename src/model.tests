@@ -1,6 +1,8 @@
 // Runs the whole command on generated mailboxes. Its manifest and report are compared with a slow
 // model of the rules in README.md and NOTES.md, which calls none of the planner's code.
 import json { Json }
+import printf
+import unicode
 import server/scenarios { read_file, run_command }
 
 // There are few ids and labels, so that duplicates, replies and overlaps are common.
@@ -20,11 +22,16 @@ pub table Tag | title: Str {
 pub table Shelf | titles: Str {
   plain         | ""
   also_plain    | ""
+  plain_again   | ""
+  still_plain   | ""
   starred       | "Starred"
   archived      | "Archive"
   draft         | "Drafts"
   trash         | "Trash"
   spam          | "Spam"
+  deleted_draft | "Drafts Trash"
+  deleted_spam  | "Spam Trash"
+  spam_draft    | "Spam Drafts Starred"
 }
 
 pub data Sample { id: Id, size: Small, is_read: Bool, tags: List<Tag>, shelf: Shelf, parent: Id? }
@@ -159,12 +166,17 @@ fn with_more_keywords(
   keywords
 }
 
-fn expected_manifest(box: [Mail], spare: Int, limit: Int) -> List<Filed> {
-  var keywords = with_more_keywords(box, [], limit, true)
-  if box.sum(mail => mail.size * folders_lacking(box, mail, keywords).size) > spare {
-    keywords = with_more_keywords(box, keywords, limit, false)
-  }
+fn bytes_of_every_copy(box: [Mail], keywords: [Text]) -> Int {
+  box.sum(mail => mail.size * folders_lacking(box, mail, keywords).size)
+}
 
+fn expected_keywords(box: [Mail], spare: Int, limit: Int) -> List<Text> {
+  keywords = with_more_keywords(box, [], limit, true)
+  if bytes_of_every_copy(box, keywords) <= spare { return keywords }
+  with_more_keywords(box, keywords, limit, false)
+}
+
+fn expected_manifest(box: [Mail], keywords: [Text], spare: Int) -> List<Filed> {
   wanted = box.flat_map(
     mail => folders_lacking(box, mail, keywords)
       .map(label => (mail.size * popularity(box, label), "{mail.id}", "{label}", mail.size))
@@ -195,18 +207,74 @@ fn Filed.shows_under(self, label: Text) -> Bool {
     or (label == "Starred" and @flagged)
 }
 
-fn check_report(report: Str, box: [Mail], manifest: [Filed]) {
-  for label in Set.of(box.flat_map(mail => mail.labels)) {
-    var found = 0, missing = 0
-    for at, mail in box {
-      if not mail.labels.has(label) { continue }
-      if mail.is_binned() and manifest[at].home != folder_of(label) { continue }
-      if manifest[at].shows_under(label) { found += 1 } else { missing += 1 }
+fn size_text(bytes: Int) -> Text { printf.format_size(bytes, :decimal) }
+
+fn expected_summary(
+  box: [Mail],
+  manifest: [Filed],
+  keywords: [Text],
+  budget: Int,
+  limit: Int,
+) -> Text {
+  threads = Set.of(box.map(mail => thread_of(box, mail).map(member => "{member.id}"))).keys()
+  split = threads.count(
+    ids => Set.of(manifest.filter(filed => ids.has(filed.id)).map(filed => "{filed.home}")).size > 1
+  )
+  home_bytes = manifest.sum(filed => filed.size)
+  copy_bytes = manifest.sum(filed => filed.size * filed.copies.size)
+  copy_count = manifest.sum(filed => filed.copies.size).with_noun("copy", "copies")
+  ideal_bytes = home_bytes + bytes_of_every_copy(box, keywords)
+  "Mail      {box.size.with_noun("message")} in {threads.size.with_noun("conversation")}\n"
+    + "Split     {split.with_noun("conversation")}, by drafts, trash or spam\n"
+    + "Keywords  {keywords.size} of {limit}\n"
+    + "Space     {size_text(home_bytes + copy_bytes)} of {size_text(budget)}, "
+    + "with {size_text(copy_bytes)} for {copy_count}\n"
+    + if ideal_bytes > budget {
+      "          A budget of {ideal_bytes} bytes would fit every copy.\n"
+    } else {
+      ""
+    }
+}
+
+fn destination_of(label: Text, keywords: [Text]) -> Text {
+  if label == "Starred" { return "flag \\Flagged" }
+  if keywords.has(label) { "keyword {label}" } else { "folder {folder_of(label)}" }
+}
+
+// Counts what someone who follows the manifest would see under the label.
+fn expected_row(label: Text, box: [Mail], manifest: [Filed], keywords: [Text]) -> List<Text> {
+  var found = 0, missing = 0, copies = 0, guests = 0, discarded = 0
+  for at, filed in manifest {
+    is_at_home = filed.home == folder_of(label)
+    if not box[at].labels.has(label) {
+      if is_at_home { guests += 1 }
+    } else if filed.home is "Trash" | "Junk" and not is_at_home {
+      discarded += 1
+    } else if filed.shows_under(label) {
+      found += 1
+    } else {
+      missing += 1
     }
 
-    row = report.lines().first_where(line => line.starts_with("{label} ")) else panic("no row")
-    expect row.words().list()[4..6].join(" ") == "{found} {missing}"
+    if filed.copies.has(folder_of(label)) { copies += 1 }
   }
+
+  complete = if found + missing == 0 { "-" } else { "{100 * found / (found + missing)}%" }
+  cells: List<Text> = [label, destination_of(label, keywords), complete]
+  cells + [found, missing, copies, guests, discarded].map(count => "{count}")
+}
+
+fn expected_table(box: [Mail], manifest: [Filed], keywords: [Text]) -> Text {
+  var shown = Set.of(box.flat_map(mail => mail.labels))
+  if manifest.any(filed => filed.home == "Archive") { shown.add("Archive") }
+
+  headings = "Label Becomes Complete Found Missing Copies Guests Discarded"
+  var rows: List<List<Text>> = [headings.words().map(word => "{word}")]
+  for label in shown.keys().sorted_by(each => each.lower_ascii()) {
+    rows.push(expected_row(label, box, manifest, keywords))
+  }
+
+  unicode.format_table(rows, [:left, :left, :right, :right, :right, :right, :right, :right])
 }
 
 // Call this inside a scenario that runs main.
@@ -222,8 +290,12 @@ pub fn check_against_model(samples: [Sample], spare: Spare, limit: Small) {
 
   saved = read_file("out") else panic("no manifest")
   manifest = saved.lines().map(line => json.decode_strict<Filed>(line))
-  expect manifest == expected_manifest(box, spare, limit)
-  check_report(run.stdout, box, manifest)
+  keywords = expected_keywords(box, spare, limit)
+  expect manifest == expected_manifest(box, keywords, spare)
+  expect run.stdout
+    == expected_summary(box, manifest, keywords, budget, limit)
+      + "\n"
+      + expected_table(box, manifest, keywords)
 
   // These harms are ruled out whatever the model says.
   expect manifest.sum(filed => filed.size * (1 + filed.copies.size)) <= budget
