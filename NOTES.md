@@ -6,6 +6,7 @@
 - **What if those lines disagree?** We take the side that loses least: unread over read, the larger size, and kept over trash or spam.
 - **What if the budget can't hold each message once?** We refuse, say how much is needed and write nothing, since that plan couldn't be delivered.
 - **Which comes first, a conversation or a label?** The conversation does. A message follows it even out of its own label's folder, and gets a copy there if there's room.
+- **Where does mail with no folder go if Archive is dropped or made a keyword?** Still to the folder Archive, since every message needs a home. The label then wins no conversation and gets no copies. Its row in the report says what the label became, and still counts the mail that lives there.
 
 ## Rules that must always hold
 1. Every distinct message of mine has exactly one main home.

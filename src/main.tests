@@ -3,7 +3,7 @@ import server/scenarios {
   CommandResult, check_all_or_nothing, check_concurrent, read_file, run_command, write_file,
 }
 
-import ./model { Sample, Small, Spare, check_against_model }
+import ./model { Sample, check_against_model }
 
 const mail = [
   `{"id":"a","size":100,"read":true,"labels":["Work","Tax 2026"]}`,
@@ -176,10 +176,44 @@ test "a label can be renamed, if it exists and gets one new name" with scenarios
   })
 }
 
+const archived_mail = [
+  `{"id":"a","size":1,"read":true,"labels":["Archive","Work"]}`,
+  `{"id":"b","size":1,"read":true,"labels":["Archive"]}`,
+  `{"id":"c","size":1,"read":true,"labels":[]}`,
+].join("\n")
+
+test "mail with no other folder lives in Archive, even if that label is dropped" with scenarios {
+  with_tool(() => {
+    write_file("mail", archived_mail)
+    expect row_of("Archive", "--drop Archive -o out") == "Archive dropped 50% 1 1 0 1 0"
+    expect read_file("out")
+      == [
+        `{"id":"a","size":1,"read":true,"flagged":false,"home":"Work","copies":[],"keywords":[]}`,
+        `{"id":"b","size":1,"read":true,"flagged":false,"home":"Archive","copies":[],"keywords":[]}`,
+        `{"id":"c","size":1,"read":true,"flagged":false,"home":"Archive","copies":[],"keywords":[]}`,
+        "",
+      ].join("\n")
+  })
+}
+
+test "mail with no other folder lives in Archive, even if that label is a keyword" with scenarios {
+  with_tool(() => {
+    write_file("mail", archived_mail)
+    expect row_of("Archive", "--as-keyword Archive -o out")
+      == "Archive keyword Archive 100% 2 0 0 1 0"
+    expect read_file("out")
+      == [
+        `{"id":"a","size":1,"read":true,"flagged":false,"home":"Work","copies":[],"keywords":["Archive"]}`,
+        `{"id":"b","size":1,"read":true,"flagged":false,"home":"Archive","copies":[],"keywords":["Archive"]}`,
+        `{"id":"c","size":1,"read":true,"flagged":false,"home":"Archive","copies":[],"keywords":[]}`,
+        "",
+      ].join("\n")
+  })
+}
+
 test "the manifest and the report match a slow model" (
   samples: List<Sample>,
-  spare: Spare,
-  limit: Small,
+  options: model.Options,
 ) with scenarios {
-  with_tool(() => check_against_model(samples, spare, limit))
+  with_tool(() => check_against_model(samples, options))
 }

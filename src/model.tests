@@ -36,6 +36,22 @@ pub table Shelf | titles: Str {
 
 pub data Sample { id: Id, size: Small, is_read: Bool, tags: List<Tag>, shelf: Shelf, parent: Id? }
 
+pub table Pin | option: Str {
+  folder      | "--as-folder"
+  keyword     | "--as-keyword"
+  drop        | "--drop"
+}
+
+// An option names its label by a position among those in the export, so that it always exists.
+pub data Options { spare: Spare, limit: Small, pins: List<(Id, Pin)> }
+
+// What the labels become. Any that isn't listed is a folder.
+data Choices { pinned: List<Text> = [], keywords: List<Text> = [], dropped: List<Text> = [] }
+
+fn Choices.is_folder(self, label: Text) -> Bool {
+  label != "Starred" and not @keywords.has(label) and not @dropped.has(label)
+}
+
 data Mail is Json { id: Text, size: Int, read: Bool, labels: List<Text>, references: List<Text> }
 
 data Filed is Json {
@@ -60,6 +76,11 @@ fn to_mail(sample: Sample) -> Mail {
 }
 
 fn Mail.is_binned(self) -> Bool { @labels.has("Trash") or @labels.has("Spam") }
+
+const fixed_roles: List<Text> = ["Trash", "Spam", "Drafts", "Starred"]
+const standard: List<Text> = fixed_roles + ["Inbox", "Sent", "Archive"]
+
+fn labels_in(box: [Mail]) -> List<Text> { Set.of(box.flat_map(mail => mail.labels)).keys() }
 
 fn folder_of(label: Str) -> Text {
   match label {
@@ -101,84 +122,82 @@ fn thread_of(box: [Mail], start: Mail) -> List<Mail> {
   box.filter(mail => ids.has(mail.id))
 }
 
-fn home_of(box: [Mail], mail: Mail, keywords: [Text]) -> Text {
+fn home_of(box: [Mail], mail: Mail, choices: Choices) -> Text {
   for fixed in ["Trash", "Spam", "Drafts"] {
     if mail.labels.has(fixed) { return fixed }
   }
 
-  votes = votes_of(box, mail, keywords)
+  votes = votes_of(box, mail, choices)
   votes.min_by(label => (-votes.count(vote => vote == label), popularity(box, label), label[..]))
     else "Archive"
 }
 
-fn votes_of(box: [Mail], mail: Mail, keywords: [Text]) -> List<Text> {
+fn votes_of(box: [Mail], mail: Mail, choices: Choices) -> List<Text> {
   voters =
     thread_of(box, mail).filter(other => not other.is_binned() and not other.labels.has("Drafts"))
   is_all_sent = voters.all(voter => voter.labels.has("Sent"))
   voters
     .flat_map(voter => voter.labels)
-    .filter(
-      label => label != "Starred" and not keywords.has(label) and (label != "Sent" or is_all_sent)
-    )
+    .filter(label => choices.is_folder(label) and (label != "Sent" or is_all_sent))
 }
 
-fn folders_lacking(box: [Mail], mail: Mail, keywords: [Text]) -> List<Text> {
-  home = home_of(box, mail, keywords)
-  mail.labels.filter(
-    label => not mail.is_binned()
-      and label != home
-      and label != "Starred"
-      and not keywords.has(label)
-  )
+fn folders_lacking(box: [Mail], mail: Mail, choices: Choices) -> List<Text> {
+  home = home_of(box, mail, choices)
+  mail.labels.filter(label => not mail.is_binned() and label != home and choices.is_folder(label))
 }
 
 // The copies that one more keyword saves, less the messages that it leaves with no folder.
-fn worth_of(box: [Mail], keywords: [Text], label: Text, keeps_folders: Bool) -> Int {
-  more = keywords + [label]
+fn worth_of(box: [Mail], choices: Choices, label: Text, keeps_folders: Bool) -> Int {
+  more = Choices { ..choices, keywords: choices.keywords + [label] }
   saved = box.sum(
-    mail => folders_lacking(box, mail, keywords).size - folders_lacking(box, mail, more).size
+    mail => folders_lacking(box, mail, choices).size - folders_lacking(box, mail, more).size
   )
   if not keeps_folders { return saved }
   saved - box.count(
     mail => mail.labels.has(label)
-      and home_of(box, mail, keywords) == label
+      and home_of(box, mail, choices) == label
       and votes_of(box, mail, more).is_empty()
   )
 }
 
 fn with_more_keywords(
   box: [Mail],
-  take keywords: List<Text>,
+  take choices: Choices,
   limit: Int,
   keeps_folders: Bool,
-) -> List<Text> {
-  custom: List<Text> = ["A", "B", "C", "D"]
-  while keywords.size < limit {
-    (loss, _, best) = custom
-      .map(
-        label => (-worth_of(box, keywords, label, keeps_folders), popularity(box, label), "{label}")
-      )
-      .sorted()[0]
+) -> Choices {
+  open = labels_in(box).filter(label => not standard.has(label) and not choices.pinned.has(label))
+  while choices.keywords.size < limit {
+    (loss, _, best) = open
+        .map(
+          label => (
+            -worth_of(box, choices, label, keeps_folders),
+            popularity(box, label),
+            "{label}",
+          )
+        )
+        .min()
+      else break
     if loss >= 0 { break }
-    keywords.push(best)
+    choices.keywords.push(best)
   }
 
-  keywords
+  choices
 }
 
-fn bytes_of_every_copy(box: [Mail], keywords: [Text]) -> Int {
-  box.sum(mail => mail.size * folders_lacking(box, mail, keywords).size)
+fn bytes_of_every_copy(box: [Mail], choices: Choices) -> Int {
+  box.sum(mail => mail.size * folders_lacking(box, mail, choices).size)
 }
 
-fn expected_keywords(box: [Mail], spare: Int, limit: Int) -> List<Text> {
-  keywords = with_more_keywords(box, [], limit, true)
-  if bytes_of_every_copy(box, keywords) <= spare { return keywords }
-  with_more_keywords(box, keywords, limit, false)
+fn expected_choices(box: [Mail], pinned: Choices, spare: Int, limit: Int) -> Choices {
+  choices = with_more_keywords(box, pinned, limit, true)
+  if bytes_of_every_copy(box, choices) <= spare { return choices }
+  with_more_keywords(box, choices, limit, false)
 }
 
-fn expected_manifest(box: [Mail], keywords: [Text], spare: Int) -> List<Filed> {
+fn expected_manifest(box: [Mail], choices: Choices, spare: Int) -> List<Filed> {
   wanted = box.flat_map(
-    mail => folders_lacking(box, mail, keywords)
+    mail => folders_lacking(box, mail, choices)
       .map(label => (mail.size * popularity(box, label), "{mail.id}", "{label}", mail.size))
   )
   var left = spare, made = List<(Text, Text)>()
@@ -193,9 +212,9 @@ fn expected_manifest(box: [Mail], keywords: [Text], spare: Int) -> List<Filed> {
     size: mail.size,
     read: mail.read,
     flagged: mail.labels.has("Starred"),
-    home: folder_of(home_of(box, mail, keywords)),
+    home: folder_of(home_of(box, mail, choices)),
     copies: made.filter(pair => pair.0 == mail.id).map(pair => "{pair.1}").sorted(),
-    keywords: mail.labels.filter(label => keywords.has(label)).sorted(),
+    keywords: mail.labels.filter(label => choices.keywords.has(label)).sorted(),
   })
 }
 
@@ -212,7 +231,7 @@ fn size_text(bytes: Int) -> Text { printf.format_size(bytes, :decimal) }
 fn expected_summary(
   box: [Mail],
   manifest: [Filed],
-  keywords: [Text],
+  choices: Choices,
   budget: Int,
   limit: Int,
 ) -> Text {
@@ -223,10 +242,10 @@ fn expected_summary(
   home_bytes = manifest.sum(filed => filed.size)
   copy_bytes = manifest.sum(filed => filed.size * filed.copies.size)
   copy_count = manifest.sum(filed => filed.copies.size).with_noun("copy", "copies")
-  ideal_bytes = home_bytes + bytes_of_every_copy(box, keywords)
+  ideal_bytes = home_bytes + bytes_of_every_copy(box, choices)
   "Mail      {box.size.with_noun("message")} in {threads.size.with_noun("conversation")}\n"
     + "Split     {split.with_noun("conversation")}, by drafts, trash or spam\n"
-    + "Keywords  {keywords.size} of {limit}\n"
+    + "Keywords  {choices.keywords.size} of {limit}\n"
     + "Space     {size_text(home_bytes + copy_bytes)} of {size_text(budget)}, "
     + "with {size_text(copy_bytes)} for {copy_count}\n"
     + if ideal_bytes > budget {
@@ -236,13 +255,14 @@ fn expected_summary(
     }
 }
 
-fn destination_of(label: Text, keywords: [Text]) -> Text {
+fn destination_of(label: Text, choices: Choices) -> Text {
   if label == "Starred" { return "flag \\Flagged" }
-  if keywords.has(label) { "keyword {label}" } else { "folder {folder_of(label)}" }
+  if choices.dropped.has(label) { return "dropped" }
+  if choices.keywords.has(label) { "keyword {label}" } else { "folder {folder_of(label)}" }
 }
 
 // Counts what someone who follows the manifest would see under the label.
-fn expected_row(label: Text, box: [Mail], manifest: [Filed], keywords: [Text]) -> List<Text> {
+fn expected_row(label: Text, box: [Mail], manifest: [Filed], choices: Choices) -> List<Text> {
   var found = 0, missing = 0, copies = 0, guests = 0, discarded = 0
   for at, filed in manifest {
     is_at_home = filed.home == folder_of(label)
@@ -260,42 +280,62 @@ fn expected_row(label: Text, box: [Mail], manifest: [Filed], keywords: [Text]) -
   }
 
   complete = if found + missing == 0 { "-" } else { "{100 * found / (found + missing)}%" }
-  cells: List<Text> = [label, destination_of(label, keywords), complete]
+  cells: List<Text> = [label, destination_of(label, choices), complete]
   cells + [found, missing, copies, guests, discarded].map(count => "{count}")
 }
 
-fn expected_table(box: [Mail], manifest: [Filed], keywords: [Text]) -> Text {
-  var shown = Set.of(box.flat_map(mail => mail.labels))
+fn expected_table(box: [Mail], manifest: [Filed], choices: Choices) -> Text {
+  var shown = Set.of(labels_in(box))
   if manifest.any(filed => filed.home == "Archive") { shown.add("Archive") }
 
   headings = "Label Becomes Complete Found Missing Copies Guests Discarded"
   var rows: List<List<Text>> = [headings.words().map(word => "{word}")]
   for label in shown.keys().sorted_by(each => each.lower_ascii()) {
-    rows.push(expected_row(label, box, manifest, keywords))
+    rows.push(expected_row(label, box, manifest, choices))
   }
 
   unicode.format_table(rows, [:left, :left, :right, :right, :right, :right, :right, :right])
 }
 
+// Returns the pins as arguments, and what they choose. It skips any that the command would refuse,
+// since main.tests has a case for each refusal.
+fn usable_pins(lines: [Mail], options: Options) -> (Text, Choices) {
+  listed = labels_in(lines).filter(label => not fixed_roles.has(label))
+  var arguments = "", choices = Choices {}
+  for (position, pin) in options.pins.first_items(min(3, listed.size)) {
+    label = listed[position % listed.size]
+    if choices.pinned.has(label) { continue }
+    if pin is :keyword and choices.keywords.size == options.limit { continue }
+    arguments.add(" {pin.option} '{label}'")
+    choices.pinned.push(label)
+    if pin is :keyword { choices.keywords.push(label) }
+    if pin is :drop { choices.dropped.push(label) }
+  }
+
+  (arguments, choices)
+}
+
 // Call this inside a scenario that runs main.
-pub fn check_against_model(samples: [Sample], spare: Spare, limit: Small) {
+pub fn check_against_model(samples: [Sample], options: Options) {
+  Options { spare, limit, .. } = options
   lines = samples.map(sample => to_mail(sample))
   box = distinct_mail(lines)
   budget = box.sum(mail => mail.size) + spare
+  (pin_arguments, pinned) = usable_pins(lines, options)
   run = run_command(
-    "- --budget {budget} --keywords {limit} -o out",
+    "- --budget {budget} --keywords {limit} -o out{pin_arguments}",
     input: lines.map(line => json.encode(line)).join("\n"),
   )
   expect run.exit_code == 0
 
   saved = read_file("out") else panic("no manifest")
   manifest = saved.lines().map(line => json.decode_strict<Filed>(line))
-  keywords = expected_keywords(box, spare, limit)
-  expect manifest == expected_manifest(box, keywords, spare)
+  choices = expected_choices(box, pinned, spare, limit)
+  expect manifest == expected_manifest(box, choices, spare)
   expect run.stdout
-    == expected_summary(box, manifest, keywords, budget, limit)
+    == expected_summary(box, manifest, choices, budget, limit)
       + "\n"
-      + expected_table(box, manifest, keywords)
+      + expected_table(box, manifest, choices)
 
   // These harms are ruled out whatever the model says.
   expect manifest.sum(filed => filed.size * (1 + filed.copies.size)) <= budget
