@@ -32,6 +32,6 @@
 - A keyword is ASCII and cut to 42 bytes. It's never Junk, NonJunk or NotJunk, which mail clients act on.
 - Names that clash get `_2`, `_3` and so on.
 - Trash, Spam, Drafts and Starred can't be given another role. An option that names a label which no message has is refused.
-- Renames don't chain, so two labels can trade names.
+- Renames don't chain, so two labels can trade names. They apply to the labels in `--as-folder`, `--as-keyword` and `--drop` too.
 - Percentages round down, so 100% means that nothing is missing.
 - The manifest is in the export's order. It has to be a regular file, and not the export itself.

@@ -17,6 +17,12 @@ pub table Tag | title: Str {
   d           | "D"
   inbox       | "Inbox"
   sent        | "Sent"
+  other_a     | " a"
+  other_inbox | "\\INBOX"
+  dotted      | "x.y"
+  underscored | "x_y"
+  in_trash    | "Trash/Keep"
+  like_junk   | "Jünk"
 }
 
 pub table Shelf | titles: Str {
@@ -30,7 +36,7 @@ pub table Shelf | titles: Str {
   trash         | "Trash"
   spam          | "Spam"
   deleted_draft | "Drafts Trash"
-  deleted_spam  | "Spam Trash"
+  deleted_spam  | "Junk [Gmail]/Bin"
   spam_draft    | "Spam Drafts Starred"
 }
 
@@ -43,10 +49,16 @@ pub table Pin | option: Str {
 }
 
 // An option names its label by a position among those in the export, so that it always exists.
-pub data Options { spare: Spare, limit: Small, pins: List<(Id, Pin)> }
+// A rename with no tag makes its label the trash.
+pub data Options { spare: Spare, limit: Small, pins: List<(Id, Pin)>, renames: List<(Id, Tag?)> }
 
-// What the labels become. Any that isn't listed is a folder.
-data Choices { pinned: List<Text> = [], keywords: List<Text> = [], dropped: List<Text> = [] }
+// What the labels become. Any that's neither a keyword nor dropped is a folder.
+data Choices {
+  labels: List<Text>,
+  pinned: List<Text> = [],
+  keywords: List<Text> = [],
+  dropped: List<Text> = [],
+}
 
 fn Choices.is_folder(self, label: Text) -> Bool {
   label != "Starred" and not @keywords.has(label) and not @dropped.has(label)
@@ -82,12 +94,48 @@ const standard: List<Text> = fixed_roles + ["Inbox", "Sent", "Archive"]
 
 fn labels_in(box: [Mail]) -> List<Text> { Set.of(box.flat_map(mail => mail.labels)).keys() }
 
-fn folder_of(label: Str) -> Text {
+// Archive is a folder whatever its label becomes, since mail with no other one lives there.
+fn Choices.folder_of(self, label: Text) -> Text? {
+  if label != "Archive" and not @is_folder(label) { return none }
   match label {
     "Inbox" => "INBOX"
     "Spam" => "Junk"
+    "Trash/Keep" => "_Trash/Keep"
+    "x.y" => if @labels.has("x_y") and @is_folder("x_y") { "x_y_2" } else { "x_y" }
     else => label
   }
+}
+
+fn Choices.folder(self, label: Text) -> Text {
+  @folder_of(label) else panic("{label} is no folder")
+}
+
+fn Choices.keyword_of(self, label: Text) -> Text? {
+  if not @keywords.has(label) { return none }
+  match label {
+    "Jünk" => "Junk_2"
+    "Trash/Keep" => "Trash_Keep"
+    "x.y" => if @keywords.has("x_y") { "x_y_2" } else { "x_y" }
+    else => label
+  }
+}
+
+fn key_of(spelling: Str) -> Text { spelling.trim().lower_ascii() }
+
+// Returns the label that each spelling in the export stands for. The renames are by key.
+fn meanings_of(lines: [Mail], renames: Map<Text, Text>) -> Map<Text, Text> {
+  var meanings = Map<Text, Text>(), first_spelling = Map<Text, Text>()
+  for spelling in labels_in(lines) {
+    name = renames.get(key_of(spelling)) else spelling
+    meanings[spelling] = match name {
+      "\\INBOX" => "Inbox"
+      "[Gmail]/Bin" => "Trash"
+      "Junk" => "Spam"
+      else => first_spelling.get_or_insert(key_of(name), name.trim())
+    }
+  }
+
+  meanings
 }
 
 fn popularity(box: [Mail], label: Text) -> Int {
@@ -204,7 +252,7 @@ fn expected_manifest(box: [Mail], choices: Choices, spare: Int) -> List<Filed> {
   for (_, id, label, size) in wanted.sorted() {
     if size > left { continue }
     left -= size
-    made.push((id, folder_of(label)))
+    made.push((id, choices.folder(label)))
   }
 
   box.map(mail => Filed {
@@ -212,17 +260,15 @@ fn expected_manifest(box: [Mail], choices: Choices, spare: Int) -> List<Filed> {
     size: mail.size,
     read: mail.read,
     flagged: mail.labels.has("Starred"),
-    home: folder_of(home_of(box, mail, choices)),
+    home: choices.folder(home_of(box, mail, choices)),
     copies: made.filter(pair => pair.0 == mail.id).map(pair => "{pair.1}").sorted(),
-    keywords: mail.labels.filter(label => choices.keywords.has(label)).sorted(),
+    keywords: mail.labels.filter_map(label => choices.keyword_of(label)).sorted(),
   })
 }
 
-fn Filed.shows_under(self, label: Text) -> Bool {
-  folder = folder_of(label)
-  @home == folder
-    or @copies.has(folder)
-    or @keywords.has(label)
+fn Filed.shows_under(self, label: Text, choices: Choices) -> Bool {
+  (@copies + [@home]).any(folder => folder == choices.folder_of(label))
+    or @keywords.any(keyword => keyword == choices.keyword_of(label))
     or (label == "Starred" and @flagged)
 }
 
@@ -258,25 +304,26 @@ fn expected_summary(
 fn destination_of(label: Text, choices: Choices) -> Text {
   if label == "Starred" { return "flag \\Flagged" }
   if choices.dropped.has(label) { return "dropped" }
-  if choices.keywords.has(label) { "keyword {label}" } else { "folder {folder_of(label)}" }
+  if choices.keyword_of(label) is some(keyword) { return "keyword {keyword}" }
+  "folder {choices.folder(label)}"
 }
 
 // Counts what someone who follows the manifest would see under the label.
 fn expected_row(label: Text, box: [Mail], manifest: [Filed], choices: Choices) -> List<Text> {
   var found = 0, missing = 0, copies = 0, guests = 0, discarded = 0
   for at, filed in manifest {
-    is_at_home = filed.home == folder_of(label)
+    is_at_home = filed.home == choices.folder_of(label)
     if not box[at].labels.has(label) {
       if is_at_home { guests += 1 }
     } else if filed.home is "Trash" | "Junk" and not is_at_home {
       discarded += 1
-    } else if filed.shows_under(label) {
+    } else if filed.shows_under(label, choices) {
       found += 1
     } else {
       missing += 1
     }
 
-    if filed.copies.has(folder_of(label)) { copies += 1 }
+    if filed.copies.any(folder => folder == choices.folder_of(label)) { copies += 1 }
   }
 
   complete = if found + missing == 0 { "-" } else { "{100 * found / (found + missing)}%" }
@@ -297,16 +344,32 @@ fn expected_table(box: [Mail], manifest: [Filed], choices: Choices) -> Text {
   unicode.format_table(rows, [:left, :left, :right, :right, :right, :right, :right, :right])
 }
 
-// Returns the pins as arguments, and what they choose. It skips any that the command would refuse,
-// since main.tests has a case for each refusal.
-fn usable_pins(lines: [Mail], options: Options) -> (Text, Choices) {
-  listed = labels_in(lines).filter(label => not fixed_roles.has(label))
-  var arguments = "", choices = Choices {}
-  for (position, pin) in options.pins.first_items(min(3, listed.size)) {
-    label = listed[position % listed.size]
+// Returns the renames as arguments, and each new name by its old one's key. Like `usable_pins`, it
+// skips any that the command would refuse, since main.tests has a case for each refusal.
+fn usable_renames(export: [Mail], options: Options) -> (Text, Map<Text, Text>) {
+  spellings = labels_in(export)
+  var arguments = "", renames = Map<Text, Text>()
+  for (position, tag) in options.renames.first_items(min(2, spellings.size)) {
+    old_name = spellings[position % spellings.size]
+    new_name = tag?.title else "Trash"
+    if renames.has(key_of(old_name)) { continue }
+    arguments.add(" --rename '{old_name}={new_name}'")
+    renames[key_of(old_name)] = new_name
+  }
+
+  (arguments, renames)
+}
+
+// Returns the pins as arguments, and what they choose. A pin spells its label as the export does.
+fn usable_pins(box: [Mail], meanings: Map<Text, Text>, options: Options) -> (Text, Choices) {
+  spellings = meanings.keys().filter(spelling => not fixed_roles.has(meanings[spelling]))
+  var arguments = "", choices = Choices { labels: labels_in(box) }
+  for (position, pin) in options.pins.first_items(min(3, spellings.size)) {
+    spelling = spellings[position % spellings.size]
+    label = meanings[spelling]
     if choices.pinned.has(label) { continue }
     if pin is :keyword and choices.keywords.size == options.limit { continue }
-    arguments.add(" {pin.option} '{label}'")
+    arguments.add(" {pin.option} '{spelling}'")
     choices.pinned.push(label)
     if pin is :keyword { choices.keywords.push(label) }
     if pin is :drop { choices.dropped.push(label) }
@@ -318,13 +381,16 @@ fn usable_pins(lines: [Mail], options: Options) -> (Text, Choices) {
 // Call this inside a scenario that runs main.
 pub fn check_against_model(samples: [Sample], options: Options) {
   Options { spare, limit, .. } = options
-  lines = samples.map(sample => to_mail(sample))
+  export = samples.map(sample => to_mail(sample))
+  (rename_arguments, renames) = usable_renames(export, options)
+  meanings = meanings_of(export, renames)
+  lines = export.map(line => Mail { ..line, labels: line.labels.map(name => "{meanings[name]}") })
   box = distinct_mail(lines)
   budget = box.sum(mail => mail.size) + spare
-  (pin_arguments, pinned) = usable_pins(lines, options)
+  (pin_arguments, pinned) = usable_pins(box, meanings, options)
   run = run_command(
-    "- --budget {budget} --keywords {limit} -o out{pin_arguments}",
-    input: lines.map(line => json.encode(line)).join("\n"),
+    "- --budget {budget} --keywords {limit} -o out{rename_arguments}{pin_arguments}",
+    input: export.map(line => json.encode(line)).join("\n"),
   )
   expect run.exit_code == 0
 
@@ -343,8 +409,8 @@ pub fn check_against_model(samples: [Sample], options: Options) {
   for filed in manifest {
     folders = filed.copies + [filed.home]
     expect Set.of(folders).size == folders.size
-    if folders.has("Trash") or folders.has("Junk") {
-      expect lines.all(line => line.id != filed.id or line.is_binned())
-    }
+    is_in_bin = folders.any(folder => folder.cut('/').0 is "Trash" | "Junk")
+    expect is_in_bin == lines.all(line => line.id != filed.id or line.is_binned())
+    expect not filed.keywords.has("Junk")
   }
 }
