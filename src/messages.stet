@@ -11,6 +11,9 @@ pub data Message {
 
 pub fn Message.is_discarded(self) -> Bool { @labels.has(:trash) or @labels.has(:spam) }
 
+// Claims use this in place of `is_discarded`, so that a slip there can't change them too.
+pub spec fn Message.is_in_bin(self) -> Bool { @labels.has(:trash) or @labels.has(:spam) }
+
 // Trash, spam and drafts stay what they are, wherever their conversation goes.
 pub fn Message.fixed_home(self) -> Label? {
   if @labels.has(:trash) { return :trash }
@@ -49,7 +52,13 @@ fn Message.absorb(edit self, other: Message) {
   claim @id == old @id
   claim @is_read == (old @is_read and other.is_read)
   claim @size == max(old @size, other.size)
-  claim if @is_discarded() { (old self).is_discarded() and other.is_discarded() }
+  claim @is_in_bin() == ((old self).is_in_bin() and other.is_in_bin())
+  claim @links == old @links + other.links
+  claim every label: Label {
+    @labels.has(label)
+      == (((old @labels).has(label) or other.labels.has(label))
+        and (label is not :trash | :spam or @is_in_bin()))
+  }
 
   is_kept = not @is_discarded() or not other.is_discarded()
   @size = max(@size, other.size)
@@ -59,13 +68,29 @@ fn Message.absorb(edit self, other: Message) {
   if is_kept { @labels.retain(label => not label.is_trash_or_spam()) }
 }
 
-// Whether a message agrees with one of the lines that list it.
+// Whether a message keeps all that one of its lines says, apart from what `absorb` settles.
 pub spec fn stands_for(message: Message, listing: Message) -> Bool {
   message.id == listing.id
     and message.size >= listing.size
     and (listing.is_read or not message.is_read)
-    and if message.labels.has(:trash) or message.labels.has(:spam) {
-      listing.labels.has(:trash) or listing.labels.has(:spam)
+    and (listing.is_in_bin() or not message.is_in_bin())
+    and (every link in listing.links { message.links.has(link) })
+    and every label in listing.labels {
+      message.labels.has(label) or (label is :trash | :spam and not message.is_in_bin())
+    }
+}
+
+// Whether each fact about a message is on one of its own lines, so that none was made up.
+pub spec fn comes_from(message: Message, listed: [Message]) -> Bool {
+  id = message.id
+  (any line in listed { line.id == id and line.is_read == message.is_read })
+    and (any line in listed { line.id == id and line.size == message.size })
+    and (any line in listed { line.id == id and line.is_in_bin() == message.is_in_bin() })
+    and (every label in message.labels {
+      any line in listed { line.id == id and line.labels.has(label) }
+    })
+    and every link in message.links {
+      any line in listed { line.id == id and line.links.has(link) }
     }
 }
 
@@ -79,11 +104,7 @@ pub fn merge_duplicates(listed: [Message]) -> List<Message> {
     any message in result { stands_for(message, listing) }
   }
 
-  claim every message in result {
-    any listing in listed {
-      listing.id == message.id and listing.is_read == message.is_read
-    }
-  }
+  claim every message in result { comes_from(message, listed) }
 
   var by_id = Map<Text, Message>()
   for at, listing in listed {
@@ -91,9 +112,7 @@ pub fn merge_duplicates(listed: [Message]) -> List<Message> {
       by_id.get(done.id) is some(message) and stands_for(message, done)
     }
 
-    invariant every id, message in by_id {
-      message.id == id and any each in listed { each.id == id and each.is_read == message.is_read }
-    }
+    invariant every id, message in by_id { message.id == id and comes_from(message, listed) }
 
     if edit by_id.get(listing.id) is some(message) {
       message.absorb(listing)

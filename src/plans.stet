@@ -25,7 +25,8 @@ pub fn make(listed: [Message], server: Server, pins: Roles = Roles {}) -> Plan {
   // It's refused only if the budget can't hold each message once.
   claim fails == (messages.merge_duplicates(listed).sum(message => message.size) > server.budget)
 
-  // Every distinct message is delivered exactly once, with its read state, and nothing else is.
+  // Every distinct message is delivered exactly once, as its lines describe it, and nothing else
+  // is.
   claim if succeeds {
     every i, a in result.deliveries {
       every j, b in result.deliveries { i == j or a.message.id != b.message.id }
@@ -39,11 +40,7 @@ pub fn make(listed: [Message], server: Server, pins: Roles = Roles {}) -> Plan {
   }
 
   claim if succeeds {
-    every delivery in result.deliveries {
-      any listing in listed {
-        listing.id == delivery.message.id and listing.is_read == delivery.message.is_read
-      }
-    }
+    every delivery in result.deliveries { messages.comes_from(delivery.message, listed) }
   }
 
   // Only a message's own labels put it in trash or spam.
