@@ -19,13 +19,14 @@ data Gap { at: Size, folder: Label, cost: i128 }
 
 pub fn add(edit planned: List<Delivery>, roles: Roles, sizes: LabelSizes, budget: Size) -> Usage {
   proved require every delivery in planned { delivery.copies.is_empty() }
+  proved require every delivery in planned { delivery.message.has_each_label_once() }
   claim fails == (stored_bytes(old planned) > budget)
   claim if succeeds {
     result.total_bytes == stored_bytes(planned) and result.total_bytes <= budget
   }
 
   claim only_copies_differ(planned, old planned)
-  claim every delivery in planned { delivery.has_fitting_copies() }
+  claim every delivery in planned { delivery.has_fitting_copies(roles) }
 
   needed = planned.sum(delivery => i128(delivery.message.size))
   if needed > budget { fail BudgetTooSmall { needed } }
@@ -33,7 +34,13 @@ pub fn add(edit planned: List<Delivery>, roles: Roles, sizes: LabelSizes, budget
   home_bytes = Size(needed)
   wanted = gaps(planned, roles, sizes)
   var total_bytes = home_bytes
-  for gap in wanted {
+  for done, gap in wanted {
+    invariant only_copies_differ(planned, old planned)
+    invariant every delivery in planned { delivery.has_fitting_copies(roles) }
+    invariant every i in done..wanted.size {
+      not planned[wanted[i].at].copies.has(wanted[i].folder)
+    }
+
     size = planned[gap.at].message.size
     if size > budget - total_bytes { continue }
     total_bytes += size
@@ -52,15 +59,26 @@ pub spec fn only_copies_differ(a: [Delivery], b: [Delivery]) -> Bool {
 // Returns first the gaps that raise a label's percentage most for their bytes, so that a huge label
 // can't starve a small one. Trash and spam aren't copied, since that would bring them back.
 fn gaps(planned: [Delivery], roles: Roles, sizes: LabelSizes) -> List<Gap> {
+  proved require every delivery in planned { delivery.message.has_each_label_once() }
+  claim result.all_distinct(gap => (gap.at, gap.folder))
   claim every gap in result {
-    gap.at < planned.size and planned[gap.at].may_copy_to(gap.folder)
+    gap.at < planned.size and planned[gap.at].may_copy_to(gap.folder, roles)
   }
 
   var found = List<Gap>()
   for at, delivery in planned {
+    invariant every gap in found { gap.at < at }
+    invariant found.all_distinct(gap => (gap.at, gap.folder))
+
     message = delivery.message
     if message.is_discarded() { continue }
-    for folder in message.labels {
+    for done, folder in message.labels {
+      invariant every gap in found {
+        gap.at < at or (gap.at == at and message.labels[..done].has(gap.folder))
+      }
+
+      invariant found.all_distinct(gap => (gap.at, gap.folder))
+
       if folder == delivery.home or roles.role(folder) is not :folder { continue }
       found.push(Gap { at, folder, cost: i128(message.size) * sizes[folder] })
     }

@@ -1,6 +1,7 @@
 // Where a message goes, and the disk space that takes.
 import ./labels { Label }
 import ./messages { Message }
+import ./roles { Roles }
 
 pub data Delivery { message: Message, home: Label, copies: List<Label> = [] }
 
@@ -8,10 +9,14 @@ pub spec fn stored_bytes(deliveries: [Delivery]) -> Int {
   deliveries.sum(delivery => delivery.message.size * (1 + delivery.copies.size))
 }
 
-pub spec fn Delivery.may_copy_to(self, folder: Label) -> Bool {
-  @message.labels.has(folder) and folder != @home and folder is not :trash | :spam
+pub spec fn Delivery.may_copy_to(self, folder: Label, roles: Roles) -> Bool {
+  @message.labels.has(folder)
+    and roles.role(folder) is :folder
+    and folder != @home
+    and folder is not :trash | :spam
+    and not @message.is_in_bin()
 }
 
-pub spec fn Delivery.has_fitting_copies(self) -> Bool {
-  every folder in @copies { @may_copy_to(folder) }
+pub spec fn Delivery.has_fitting_copies(self, roles: Roles) -> Bool {
+  @copies.all_distinct(folder => folder) and every folder in @copies { @may_copy_to(folder, roles) }
 }

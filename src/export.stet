@@ -20,6 +20,10 @@ pub data InvalidLine { number: Int, reason: Text }
 
 // Returns a message for each line, so one that's listed twice is returned twice.
 pub fn parse(export: [u8], edit spellings: Spellings) -> List<Message> {
+  claim if succeeds {
+    every message in result { message.has_each_label_once() }
+  }
+
   var listed = List<Message>(), number = 0
   for text in export.split('\n') {
     number += 1
@@ -36,6 +40,7 @@ pub fn parse(export: [u8], edit spellings: Spellings) -> List<Message> {
 
 fn Line.to_message(self, edit spellings: Spellings) -> Message {
   claim result.id == @id and result.size == @size and result.is_read == @read
+  claim result.has_each_label_once()
 
   labels = Set.of(@labels.map(name => spellings.resolve(name))).keys()
   var links = copy @references else []

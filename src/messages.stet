@@ -14,6 +14,8 @@ pub fn Message.is_discarded(self) -> Bool { @labels.has(:trash) or @labels.has(:
 // Claims use this in place of `is_discarded`, so that a slip there can't change them too.
 pub spec fn Message.is_in_bin(self) -> Bool { @labels.has(:trash) or @labels.has(:spam) }
 
+pub spec fn Message.has_each_label_once(self) -> Bool { @labels.all_distinct(label => label) }
+
 // Trash, spam and drafts stay what they are, wherever their conversation goes.
 pub fn Message.fixed_home(self) -> Label? {
   if @labels.has(:trash) { return :trash }
@@ -53,6 +55,7 @@ fn Message.absorb(edit self, other: Message) {
   claim @is_read == (old @is_read and other.is_read)
   claim @size == max(old @size, other.size)
   claim @is_in_bin() == ((old self).is_in_bin() and other.is_in_bin())
+  claim if (old self).has_each_label_once() { @has_each_label_once() }
   claim @links == old @links + other.links
   claim every label: Label {
     @labels.has(label)
@@ -96,6 +99,8 @@ pub spec fn comes_from(message: Message, listed: [Message]) -> Bool {
 
 // Returns one message for each id, in the order that the ids first appear.
 pub fn merge_duplicates(listed: [Message]) -> List<Message> {
+  proved require every listing in listed { listing.has_each_label_once() }
+  claim every message in result { message.has_each_label_once() }
   claim every i in 0..result.size {
     every j in 0..i { result[i].id != result[j].id }
   }
@@ -113,6 +118,7 @@ pub fn merge_duplicates(listed: [Message]) -> List<Message> {
     }
 
     invariant every id, message in by_id { message.id == id and comes_from(message, listed) }
+    invariant every _, message in by_id { message.has_each_label_once() }
 
     if edit by_id.get(listing.id) is some(message) {
       message.absorb(listing)

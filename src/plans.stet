@@ -21,6 +21,7 @@ pub data Server { budget: Size, keyword_limit: Size }
 
 pub fn make(listed: [Message], server: Server, pins: Roles = Roles {}) -> Plan {
   proved require pins.keywords.size <= server.keyword_limit
+  proved require every listing in listed { listing.has_each_label_once() }
 
   // It's refused only if the budget can't hold each message once.
   claim fails == (messages.merge_duplicates(listed).sum(message => message.size) > server.budget)
@@ -46,7 +47,7 @@ pub fn make(listed: [Message], server: Server, pins: Roles = Roles {}) -> Plan {
   // Only a message's own labels put it in trash or spam.
   claim if succeeds {
     every delivery in result.deliveries {
-      delivery.has_fitting_copies()
+      delivery.has_fitting_copies(result.roles)
         and if delivery.home is :trash | :spam { delivery.message.labels.has(delivery.home) }
     }
   }
