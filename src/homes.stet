@@ -17,7 +17,9 @@ table can_hold(folder: Label, is_unanimous: Bool) -> Bool {
 
 // Returns the best home first. A tie goes to the rarer label, as the more specific one.
 pub fn candidates(conversation: Conversation, roles: Roles, sizes: LabelSizes) -> List<Candidate> {
-  claim every candidate in result { can_hold(candidate.folder, true) }
+  claim every candidate in result {
+    can_hold(candidate.folder, true) and roles.role(candidate.folder) is :folder
+  }
 
   conversation.label_counts
     .map((folder, votes) => Candidate { folder, votes })
@@ -30,6 +32,7 @@ pub fn candidates(conversation: Conversation, roles: Roles, sizes: LabelSizes) -
 
 fn shared_home(conversation: Conversation, roles: Roles, sizes: LabelSizes) -> Label {
   claim result is not :trash | :spam | :drafts
+  claim roles.has_folder(result)
 
   candidates(conversation, roles, sizes).first()?.folder else :archive
 }
@@ -41,24 +44,10 @@ pub fn choose(
   roles: Roles,
   sizes: LabelSizes,
 ) -> List<Label> {
+  proved require conversations.of_message.size == messages.size
   claim result.size == messages.size
-  claim every i, home in result {
-    if home is :trash | :spam | :drafts { messages[i].labels.has(home) }
-  }
-
-  claim every i, home in result {
-    if messages[i].is_discarded() { home is :trash | :spam }
-  }
-
-  claim every i in 0..messages.size {
-    every j in 0..messages.size {
-      if conversations.of_message[i] == conversations.of_message[j] {
-        result[i] == result[j]
-          or result[i] is :trash | :spam | :drafts
-          or result[j] is :trash | :spam | :drafts
-      }
-    }
-  }
+  claim every i, home in result { messages[i].may_live_in(home) and roles.has_folder(home) }
+  claim conversations.is_kept_together(result)
 
   shared_homes = conversations.all.map(conversation => shared_home(conversation, roles, sizes))
   List.filled_by(messages.size, at => {

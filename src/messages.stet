@@ -16,6 +16,19 @@ pub spec fn Message.is_in_bin(self) -> Bool { @labels.has(:trash) or @labels.has
 
 pub spec fn Message.has_each_label_once(self) -> Bool { @labels.all_distinct(label => label) }
 
+// Whether a message may live in a folder. Trash, spam and drafts live in their own, and nothing
+// else does.
+pub spec fn Message.may_live_in(self, home: Label) -> Bool {
+  (home is :trash) == @labels.has(:trash)
+    and (home is :spam) == (@labels.has(:spam) and not @labels.has(:trash))
+    and (home is :drafts) == (@labels.has(:drafts) and not @is_in_bin())
+}
+
+// Whether one replies to the other, or both reply to one id, even if the export lacks it.
+pub spec fn are_linked(a: Message, b: Message) -> Bool {
+  a.links.has(b.id) or b.links.has(a.id) or any link in a.links { b.links.has(link) }
+}
+
 // Trash, spam and drafts stay what they are, wherever their conversation goes.
 pub fn Message.fixed_home(self) -> Label? {
   if @labels.has(:trash) { return :trash }

@@ -1,5 +1,5 @@
 // Puts the steps of planning together.
-import ./conversations { Conversations }
+import ./conversations { Conversations, joins_links, joins_only_links }
 import ./copies { Usage }
 import ./deliveries { Delivery, stored_bytes }
 import ./homes
@@ -8,14 +8,26 @@ import ./messages { LabelSizes, Message }
 import ./names { Names }
 import ./roles { Roles }
 
-pub data Plan {
-  deliveries: List<Delivery>,
-  roles: Roles,
-  names: Names,
-  usage: Usage,
-  conversation_count: Int,
-  split_count: Int,
+pub type Plan {
+  pub readonly deliveries: List<Delivery>,
+  pub readonly conversations: Conversations,
+  pub readonly roles: Roles,
+  pub readonly names: Names,
+  pub readonly usage: Usage,
 }
+  // No message is delivered twice.
+  claim @deliveries.all_distinct(delivery => delivery.message.id)
+  // A message is in trash or spam exactly when its own labels say so.
+  claim every delivery in @deliveries {
+    delivery.message.may_live_in(delivery.home) and @roles.has_folder(delivery.home)
+  }
+  claim every delivery in @deliveries {
+    delivery.message.has_each_label_once() and delivery.has_fitting_copies(@roles)
+  }
+  // The conversations are just what the reply links make them, and each shares a home.
+  claim joins_links(@deliveries.map(delivery => delivery.message), @conversations.of_message)
+  claim joins_only_links(@deliveries.map(delivery => delivery.message), @conversations.of_message)
+  claim @conversations.is_kept_together(@deliveries.map(delivery => delivery.home))
 
 pub data Server { budget: Size, keyword_limit: Size }
 
@@ -26,14 +38,7 @@ pub fn make(listed: [Message], server: Server, pins: Roles = Roles {}) -> Plan {
   // It's refused only if the budget can't hold each message once.
   claim fails == (messages.merge_duplicates(listed).sum(message => message.size) > server.budget)
 
-  // Every distinct message is delivered exactly once, as its lines describe it, and nothing else
-  // is.
-  claim if succeeds {
-    every i, a in result.deliveries {
-      every j, b in result.deliveries { i == j or a.message.id != b.message.id }
-    }
-  }
-
+  // Every distinct message is delivered as its lines describe it, and nothing else is.
   claim if succeeds {
     every listing in listed {
       any delivery in result.deliveries { messages.stands_for(delivery.message, listing) }
@@ -42,14 +47,6 @@ pub fn make(listed: [Message], server: Server, pins: Roles = Roles {}) -> Plan {
 
   claim if succeeds {
     every delivery in result.deliveries { messages.comes_from(delivery.message, listed) }
-  }
-
-  // Only a message's own labels put it in trash or spam.
-  claim if succeeds {
-    every delivery in result.deliveries {
-      delivery.has_fitting_copies(result.roles)
-        and if delivery.home is :trash | :spam { delivery.message.labels.has(delivery.home) }
-    }
   }
 
   claim if succeeds { stored_bytes(result.deliveries) <= server.budget }
@@ -71,14 +68,13 @@ pub fn make(listed: [Message], server: Server, pins: Roles = Roles {}) -> Plan {
     usage = copies.add(edit planned, roles, sizes, server.budget)
   }
 
-  split_count = grouped.split_count(planned.map(delivery => delivery.home))
+  prove planned.map(delivery => delivery.message) == merged
   Plan {
     deliveries: planned,
+    conversations: grouped,
     roles,
     names: names.assign(messages.used_labels(merged).keys(), roles),
     usage,
-    conversation_count: grouped.all.size,
-    split_count,
   }
 }
 
@@ -88,6 +84,8 @@ fn send_home(
   roles: Roles,
   sizes: LabelSizes,
 ) -> List<Delivery> {
+  proved require grouped.of_message.size == merged.size
+
   chosen = homes.choose(merged, grouped, roles, sizes)
   List.filled_by(merged.size, at => Delivery { message: merged[at], home: chosen[at] })
 }

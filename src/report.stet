@@ -12,12 +12,13 @@ pub fn render(plan: Plan, server: Server) -> Text {
 fn summary(plan: Plan, server: Server) -> List<Text> {
   usage = plan.usage
   message_count = plan.deliveries.size.with_noun("message")
-  conversation_count = plan.conversation_count.with_noun("conversation")
+  conversation_count = plan.conversations.all.size.with_noun("conversation")
+  split_count = plan.conversations.split_count(plan.deliveries.map(delivery => delivery.home))
   copy_count = plan.deliveries.sum(delivery => delivery.copies.size).with_noun("copy", "copies")
   copy_size = size_text(usage.total_bytes - usage.home_bytes)
   var lines: List<Text> = [
     "Mail      {message_count} in {conversation_count}",
-    "Split     {plan.split_count.with_noun("conversation")}, by drafts, trash or spam",
+    "Split     {split_count.with_noun("conversation")}, by drafts, trash or spam",
     "Keywords  {plan.roles.keywords.size} of {server.keyword_limit}",
     "Space     {size_text(usage.total_bytes)} of {size_text(server.budget)}, with {copy_size} for {copy_count}",
   ]

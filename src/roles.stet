@@ -16,6 +16,12 @@ pub fn Roles.role(self, label: Label) -> Role {
   if @dropped.has(label) { :dropped } else { :folder }
 }
 
+// Whether mail may be filed under this label. Archive takes the mail that has no other folder, even
+// if the label is dropped or becomes a keyword.
+pub fn Roles.has_folder(self, label: Label) -> Bool {
+  label is :archive | :trash | :spam | :drafts or @role(label) is :folder
+}
+
 // Whether planning may turn this label into a keyword.
 pub fn Roles.is_open_to_choice(self, label: Label) -> Bool {
   label is :custom(_) and @role(label) is :folder and not @pinned.has(label)
