@@ -40,7 +40,24 @@ pub spec fn joins_only_links(messages: [Message], numbers: [Size]) -> Bool {
   }
 }
 
+// Whether some message of a conversation has a label.
+pub spec fn has_label(
+  messages: [Message],
+  numbers: [Size],
+  conversation: Int,
+  label: Label,
+) -> Bool {
+  any i, message in messages { numbers.get(i) == conversation and message.labels.has(label) }
+}
+
+pub spec fn Conversations.counts_own_labels(self, messages: [Message]) -> Bool {
+  every at, conversation in @all {
+    every label, _ in conversation.label_counts { has_label(messages, @of_message, at, label) }
+  }
+}
+
 pub fn group(messages: [Message]) -> Conversations {
+  claim result.counts_own_labels(messages)
   claim joins_links(messages, result.of_message)
   claim joins_only_links(messages, result.of_message)
 
@@ -50,6 +67,12 @@ pub fn group(messages: [Message]) -> Conversations {
     invariant of_message.size == at
     invariant every i in 0..at {
       of_message[i] < by_root.size and by_root.key_at(of_message[i]) == found[i]
+    }
+
+    invariant every position in 0..by_root.size {
+      every label, _ in by_root.value_at(position).label_counts {
+        has_label(messages, of_message, position, label)
+      }
     }
 
     position = by_root.position_or_insert(root, Conversation {})
@@ -82,6 +105,10 @@ pub fn Conversations.split_count(self, homes: [Label]) -> Int {
 }
 
 fn Conversation.count_in(edit self, message: Message) {
+  claim every label, _ in @label_counts {
+    (old @label_counts).has(label) or message.labels.has(label)
+  }
+
   if message.fixed_home() is not none { return }
   @size += 1
   for label in message.labels { @label_counts.increment(label) }

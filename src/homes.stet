@@ -1,5 +1,5 @@
 // Chooses each message's main home.
-import ./conversations { Conversation, Conversations }
+import ./conversations { Conversation, Conversations, has_label }
 import ./labels { Label }
 import ./messages { LabelSizes, Message }
 import ./roles { Roles }
@@ -18,7 +18,9 @@ table can_hold(folder: Label, is_unanimous: Bool) -> Bool {
 // Returns the best home first. A tie goes to the rarer label, as the more specific one.
 pub fn candidates(conversation: Conversation, roles: Roles, sizes: LabelSizes) -> List<Candidate> {
   claim every candidate in result {
-    can_hold(candidate.folder, true) and roles.role(candidate.folder) is :folder
+    can_hold(candidate.folder, true)
+      and roles.role(candidate.folder) is :folder
+      and conversation.label_counts.has(candidate.folder)
   }
 
   conversation.label_counts
@@ -33,6 +35,7 @@ pub fn candidates(conversation: Conversation, roles: Roles, sizes: LabelSizes) -
 fn shared_home(conversation: Conversation, roles: Roles, sizes: LabelSizes) -> Label {
   claim result is not :trash | :spam | :drafts
   claim roles.has_folder(result)
+  claim result is :archive or conversation.label_counts.has(result)
 
   candidates(conversation, roles, sizes).first()?.folder else :archive
 }
@@ -45,8 +48,14 @@ pub fn choose(
   sizes: LabelSizes,
 ) -> List<Label> {
   proved require conversations.of_message.size == messages.size
+  proved require conversations.counts_own_labels(messages)
   claim result.size == messages.size
   claim every i, home in result { messages[i].may_live_in(home) and roles.has_folder(home) }
+  claim every i, home in result {
+    home is :archive
+      or has_label(messages, conversations.of_message, conversations.of_message[i], home)
+  }
+
   claim conversations.is_kept_together(result)
 
   shared_homes = conversations.all.map(conversation => shared_home(conversation, roles, sizes))

@@ -20,7 +20,7 @@ pub fn line(plan: Plan, delivery: Delivery) -> Text {
     and entry.id == delivery.message.id
     and entry.size == delivery.message.size
     and entry.read == delivery.message.is_read
-    and entry.home == plan.names[delivery.home]
+    and entry.home == plan.names.folders[delivery.home]
     and entry.copies.size == delivery.copies.size
 
   message = delivery.message
@@ -30,12 +30,12 @@ pub fn line(plan: Plan, delivery: Delivery) -> Text {
     size: message.size,
     read: message.is_read,
     flagged: message.labels.has(:starred),
-    home: plan.names[delivery.home],
-    copies: sorted_names(plan, delivery.copies),
-    keywords: sorted_names(plan, keywords),
+    home: plan.names.folders[delivery.home],
+    copies: sorted_names(plan.names.folders, delivery.copies),
+    keywords: sorted_names(plan.names.keywords, keywords),
   })
 }
 
-fn sorted_names(plan: Plan, named: [Label]) -> List<Text> {
-  named.map(label => "{plan.names[label]}").sorted()
+fn sorted_names(names: Map<Label, Text>, named: [Label]) -> List<Text> {
+  named.map(label => "{names[label]}").sorted()
 }

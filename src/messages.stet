@@ -43,6 +43,10 @@ pub fn Message.visible_labels(self) -> List<Label> {
 }
 
 pub fn used_labels(messages: [Message]) -> Set<Label> {
+  claim every message in messages {
+    every label in message.labels { result.has(label) }
+  }
+
   var used = Set<Label>()
   for message in messages { used.extend(message.labels) }
   used

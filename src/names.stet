@@ -1,7 +1,7 @@
 // Gives labels names that an IMAP server accepts, and keeps different labels' names apart.
 import unicode
 import ./labels { Label, standard_label }
-import ./roles { Role, Roles }
+import ./roles { Roles }
 
 // Dovecot refuses keywords over 50 bytes, and this leaves room for a number after a clash.
 const max_keyword_bytes = 42
@@ -9,50 +9,93 @@ const max_keyword_bytes = 42
 // Mail clients read these keywords as verdicts on spam.
 const reserved_keywords: List<Text> = ["junk", "nonjunk", "notjunk"]
 
-const standard_labels: List<Label> = [:inbox, :sent, :drafts, :archive, :trash, :spam, :starred]
+// These keep their names whatever their labels become, since Archive holds mail even then.
+const standard_folders: List<(Label, Text)> = [
+  (:inbox, "INBOX"),
+  (:sent, "Sent"),
+  (:drafts, "Drafts"),
+  (:archive, "Archive"),
+  (:trash, "Trash"),
+  (:spam, "Junk"),
+]
 
-pub type Names = Map<Label, Text>
+pub type Names { pub readonly folders: Map<Label, Text>, pub readonly keywords: Map<Label, Text> }
+  // No two labels share a folder or a keyword, so only trash and spam get these two names.
+  claim are_apart(@folders) and are_apart(@keywords)
+  claim @folders.get(:trash) == "Trash" and @folders.get(:spam) == "Junk"
+  claim every _, name in @keywords { not reserved_keywords.has(unicode.name_key(name)) }
 
-// Names these labels and the standard ones.
+// Whether the names all differ. Many servers ignore case, so one that the user made differs from
+// the others in more than that.
+pub spec fn are_apart(names: Map<Label, Text>) -> Bool {
+  every a, a_name in names {
+    every b, b_name in names {
+      if a != b {
+        a_name != b_name
+          and if a is :custom(_) { unicode.name_key(a_name) != unicode.name_key(b_name) }
+      }
+    }
+  }
+}
+
+// Names these labels and the standard folders.
 pub fn assign(used: [Label], roles: Roles) -> Names {
+  claim every label in used {
+    if roles.has_folder(label) { result.folders.has(label) }
+  }
+
+  claim result.folders.has(:archive)
+  claim result.keywords.size <= roles.keywords.size
+  claim every label: Label {
+    result.keywords.has(label) == (used.has(label) and roles.role(label) is :keyword)
+  }
+
+  var folders = Map.of_pairs(standard_folders), keywords = Map<Label, Text>()
+  custom = used.filter(label => label is :custom(_) and roles.role(label) is :folder)
+  add_names(edit folders, custom.map(label => (label, folder_name(label.title()))), [])
+
+  chosen = used.filter(label => roles.role(label) is :keyword)
+  add_names(
+    edit keywords,
+    chosen.map(label => (label, keyword_name(label.title()))),
+    reserved_keywords,
+  )
+  proof pigeonhole(keywords.keys(), label => label, roles.keywords.keys())
+  Names { folders, keywords }
+}
+
+// Gives each label the name that it prefers, with a number if that's taken or reserved.
+fn add_names(edit names: Map<Label, Text>, preferred: [(Label, Text)], reserved: [Text]) {
+  proved require are_apart(names)
+  claim are_apart(names)
+  claim every label: Label {
+    names.has(label) == ((old names).has(label) or any pair in preferred { pair.0 == label })
+  }
+
+  claim every label, name in names {
+    (old names).get(label) == name
+      or ((any pair in preferred { pair.0 == label }) and not reserved.has(unicode.name_key(name)))
+  }
+
+  var taken = Set.of(reserved)
+  for _, name in names { taken.add(unicode.name_key(name)) }
+
   // In a clash, a label that needs no respelling goes first, and so keeps its name.
-  custom = used
-    .filter(label => label is :custom(_))
-    .sorted_by(label => (preferred_name(label, roles) != label.title(), label.title()))
+  for (label, wanted) in preferred.sorted_by(
+    ((label, name)) => (name != label.title(), label.title())
+  ) {
+    invariant every _, name in names { taken.has(unicode.name_key(name)) }
+    invariant every key in reserved { taken.has(key) }
+    invariant are_apart(names)
 
-  var names = Map<Label, Text>()
-  var taken: Set<(Role, Text)> = Set.of(reserved_keywords.map(name => (Role.keyword, "{name}")))
-  for label in standard_labels + custom {
-    preferred = preferred_name(label, roles)
-    var name = preferred, number = 1
-    while not taken.add((roles.role(label), unicode.name_key(name))) {
+    var name = wanted, number = 1
+    while taken.has(unicode.name_key(name)) {
       number += 1
-      name = "{preferred}_{number}"
+      name = "{wanted}_{number}"
     }
 
+    taken.add(unicode.name_key(name))
     names[label] = name
-  }
-
-  names
-}
-
-fn preferred_name(label: Label, roles: Roles) -> Text {
-  match roles.role(label) {
-    :folder | :dropped => if label is :custom(title) {
-      folder_name(title)
-    } else {
-      standard_folder(label)
-    }
-    :keyword => keyword_name(label.title())
-    :flag => "\\Flagged"
-  }
-}
-
-fn standard_folder(label: Label) -> Text {
-  match label {
-    :inbox => "INBOX"
-    :spam => "Junk"
-    else => label.title()
   }
 }
 

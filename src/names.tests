@@ -23,17 +23,24 @@ test "a keyword is short and ASCII" {
 
 test "in a clash, the label that needed no respelling keeps its name" {
   used = label_list("a.b a%b A_B")
-  names = assign(used, Roles {})
+  names = assign(used, Roles {}).folders
   expect used.map(each => "{names[each]}") == ["a_b_3", "a_b_2", "A_B"]
 }
 
 test "the standard labels get the names that a server expects" {
-  expect assign([], Roles {}).values().join(" ") == "INBOX Sent Drafts Archive Trash Junk \\Flagged"
+  expect assign([], Roles {}).folders.values().join(" ") == "INBOX Sent Drafts Archive Trash Junk"
+}
+
+test "Archive keeps its folder's name when it's dropped or a keyword" {
+  archive = Set.of([Label.archive])
+  used = [Label.archive, :custom("archive")]
+  names = assign(used, each(Roles { dropped: archive }, Roles { keywords: archive })).folders
+  expect used.map(each => "{names[each]}") == ["Archive", "archive_2"]
 }
 
 test "no keyword marks mail as spam" {
   used = label_list("Jünk")
-  expect assign(used, Roles { keywords: Set.of(used) })[used[0]] == "Junk_2"
+  expect assign(used, Roles { keywords: Set.of(used) }).keywords[used[0]] == "Junk_2"
 }
 
 // Titles are built from few pieces, so that their names often clash.
@@ -55,9 +62,17 @@ test "no two folders share a name, and no two keywords" (titles: List<(List<Piec
     if is_keyword and made is :custom(_) { roles.keywords.add(made) }
   }
 
-  names = assign(used.keys(), roles)
-  expect used.all(each => names.has(each))
-  expect Set.of(names.map((each, name) => (roles.role(each), name.lower_ascii()))).size
-    == names.size
-  expect names[:trash] == "Trash" and not names.any((_, name) => name.starts_with("Trash/"))
+  Names { folders, keywords } = assign(used.keys(), roles)
+  expect used.all(each => if roles.keywords.has(each) {
+    keywords.has(each)
+  } else {
+    folders.has(each)
+  })
+
+  for names in [folders, keywords] {
+    expect Set.of(names.map((_, name) => name.lower_ascii())).size == names.size
+  }
+
+  expect folders[:trash] == "Trash"
+    and not (folders.values() + keywords.values()).any(name => name.starts_with("Trash/"))
 }

@@ -24,6 +24,13 @@ pub type Plan {
   claim every delivery in @deliveries {
     delivery.message.has_each_label_once() and delivery.has_fitting_copies(@roles)
   }
+  // Each folder and keyword that's used has a name.
+  claim every delivery in @deliveries {
+    @names.folders.has(delivery.home) and every label in delivery.message.labels {
+      (if @roles.has_folder(label) { @names.folders.has(label) })
+        and @names.keywords.has(label) == (@roles.role(label) is :keyword)
+    }
+  }
   // The conversations are just what the reply links make them, and each shares a home.
   claim joins_links(@deliveries.map(delivery => delivery.message), @conversations.of_message)
   claim joins_only_links(@deliveries.map(delivery => delivery.message), @conversations.of_message)
@@ -50,7 +57,9 @@ pub fn make(listed: [Message], server: Server, pins: Roles = Roles {}) -> Plan {
   }
 
   claim if succeeds { stored_bytes(result.deliveries) <= server.budget }
-  claim if succeeds { result.roles.keywords.size <= server.keyword_limit }
+  claim if succeeds {
+    result.names.keywords.size <= result.roles.keywords.size <= server.keyword_limit
+  }
 
   merged = messages.merge_duplicates(listed)
   sizes = messages.label_sizes(merged)
@@ -68,12 +77,18 @@ pub fn make(listed: [Message], server: Server, pins: Roles = Roles {}) -> Plan {
     usage = copies.add(edit planned, roles, sizes, server.budget)
   }
 
+  used = messages.used_labels(merged).keys()
+  prove every delivery in planned {
+    every label in delivery.message.labels { used.has(label) }
+  }
+
+  prove every delivery in planned { delivery.home is :archive or used.has(delivery.home) }
   prove planned.map(delivery => delivery.message) == merged
   Plan {
     deliveries: planned,
     conversations: grouped,
     roles,
-    names: names.assign(messages.used_labels(merged).keys(), roles),
+    names: names.assign(used, roles),
     usage,
   }
 }
@@ -84,7 +99,7 @@ fn send_home(
   roles: Roles,
   sizes: LabelSizes,
 ) -> List<Delivery> {
-  proved require grouped.of_message.size == merged.size
+  proved require grouped.of_message.size == merged.size and grouped.counts_own_labels(merged)
 
   chosen = homes.choose(merged, grouped, roles, sizes)
   List.filled_by(merged.size, at => Delivery { message: merged[at], home: chosen[at] })

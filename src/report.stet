@@ -62,8 +62,12 @@ fn row(plan: Plan, label: Label, counts: Coverage) -> List<Text> {
 }
 
 fn destination(plan: Plan, label: Label) -> Text {
-  role = plan.roles.role(label)
-  if role is :dropped { "dropped" } else { "{role.name} {plan.names[label]}" }
+  match plan.roles.role(label) {
+    :folder => "folder {plan.names.folders[label]}"
+    :keyword => "keyword {plan.names.keywords[label]}"
+    :flag => "flag \\Flagged"
+    :dropped => "dropped"
+  }
 }
 
 // Rounds down, so that 100% means that nothing is missing.
