@@ -13,6 +13,21 @@ import ./plans { Plan, Server }
 import ./report
 import ./roles { Role, Roles }
 
+// The plan is for the export's lines, and for the budget and the keywords that the user gave.
+claim before plans.make(listed, _, _) { last export.parse returned parsed and parsed == listed }
+
+claim before plans.make(_, server, _) {
+  any cli.read<Options>(_, _, _, _, _) returned options {
+    server.keyword_limit == options.keywords and any parse_budget(text) returned budget {
+      text == options.budget and server.budget == budget
+    }
+  }
+}
+
+// All that's ever saved is the whole manifest of the plan that was made.
+claim before save(_, text) { last plans.make returned plan and manifest.lists(text, plan) }
+claim never uses files except [files.read, save]
+
 // Plans the move of a mailbox with labels onto a server with folders.
 data Options {
   export: cli.FileOrDash,      // the list of messages as JSON Lines, or - for standard input
@@ -110,23 +125,18 @@ fn unknown_label(name: Str) -> UsageError {
   UsageError { reason: "no message has the label \"{name}\"" }
 }
 
-fn save_manifest(plan: Plan, path: Path) {
-  io.save_with(
-    path,
-    add => for delivery in plan.deliveries {
-      add(manifest.line(plan, delivery))
-      add("\n")
-    },
-  )
-}
+// Unlike `io.save`, this refuses a device, which can't be replaced whole.
+fn save(path: Path, text: Str) { io.save_with(path, add => add(text)) }
 
 fn run(options: Options) {
+  claim if succeeds and options.manifest is not none { save returned _ }
+
   server = Server { budget: parse_budget(options.budget), keyword_limit: options.keywords }
   var spellings = spellings_with(options.rename)
   listed = read_export(options, edit spellings)
   pins = pinned_roles(options, messages.used_labels(listed), edit spellings)
   plan = plans.make(listed, server, pins)
-  if options.manifest is some(file) { save_manifest(plan, file.path()) }
+  if options.manifest is some(file) { save(file.path(), manifest.render(plan)) }
   io.with_stdout(add => add(report.render(plan, server)))
 }
 

@@ -14,18 +14,98 @@ pub data Entry is Json {
   keywords: List<Text>,
 }
 
-pub fn line(plan: Plan, delivery: Delivery) -> Text {
-  // Whoever reads the line gets what was planned.
-  claim json.try_decode<Entry>(result) is some(entry)
-    and entry.id == delivery.message.id
-    and entry.size == delivery.message.size
-    and entry.read == delivery.message.is_read
-    and entry.home == plan.names.folders[delivery.home]
-    and entry.copies.size == delivery.copies.size
+// Whether an entry says just what was planned for a message.
+pub spec fn Entry.describes(self, delivery: Delivery, plan: Plan) -> Bool {
+  message = delivery.message
+  @id == message.id
+    and @size == message.size
+    and @read == message.is_read
+    and @flagged == message.labels.has(:starred)
+    and plan.names.folders.get(delivery.home) == @home
+    and are_names_of(@copies, delivery.copies, plan.names.folders)
+    and are_names_of(
+      @keywords,
+      message.labels.filter(label => plan.roles.role(label) is :keyword),
+      plan.names.keywords,
+    )
+}
+
+pub spec fn are_names_of(listed: [Text], labels: [Label], names: Map<Label, Text>) -> Bool {
+  listed.size == labels.size
+    and (every label in labels {
+      any name in listed { names.get(label) == name }
+    })
+    and every name in listed {
+      any label in labels { names.get(label) == name }
+    }
+}
+
+pub spec fn is_line_for(line: [u8], delivery: Delivery, plan: Plan) -> Bool {
+  any entry: Entry { json.spells(line, entry) and entry.describes(delivery, plan) }
+}
+
+// Whether a text has a line for each delivery, in order, and nothing else.
+pub spec fn lists(text: [u8], plan: Plan) -> Bool {
+  lines = text.parts('\n')
+  lines.size == plan.deliveries.size + 1
+    and lines[plan.deliveries.size].size == 0
+    and every i, delivery in plan.deliveries { is_line_for(lines[i], delivery, plan) }
+}
+
+// What the plan's rules come to for someone who only has the manifest's names.
+pub proof fn names_do_no_harm(plan: Plan, at: Size, entry: Entry) {
+  require at < plan.deliveries.size, entry.describes(plan.deliveries[at], plan)
+
+  spec delivery = plan.deliveries[at]
+  spec message = delivery.message
+
+  claim (entry.home == "Trash") == message.labels.has(:trash)
+  claim (entry.home == "Trash" or entry.home == "Junk") == message.is_in_bin()
+  claim every name in entry.copies { name != "Trash" and name != "Junk" and name != entry.home }
+  claim entry.copies.all_distinct(name => name)
+
+  pigeonhole(delivery.copies, label => plan.names.folders[label], entry.copies)
+}
+
+pub fn render(plan: Plan) -> Text {
+  claim lists(result, plan)
+
+  var text = ""
+  for at, delivery in plan.deliveries {
+    spec lines = text.parts('\n')
+
+    invariant lines.size == at + 1 and lines[at].size == 0
+    invariant every i in 0..at { is_line_for(lines[i], plan.deliveries[i], plan) }
+
+    spec before = text
+    next = line(plan, delivery)
+    text.add(next)
+    text.push('\n')
+    proof adds_a_line(before, next)
+  }
+
+  text
+}
+
+proof fn adds_a_line(text: [u8], line: [u8]) {
+  require not line.has('\n'), text.parts('\n').last() == []
+  claim (text + line + ['\n']).parts('\n')
+    == text.parts('\n')[..text.parts('\n').size - 1] + [line, []]
+}
+
+fn line(plan: Plan, delivery: Delivery) -> Text {
+  claim is_line_for(result, delivery, plan)
+  claim not result.has('\n')
+
+  json.encode(entry_for(plan, delivery))
+}
+
+fn entry_for(plan: Plan, delivery: Delivery) -> Entry {
+  claim result.describes(delivery, plan)
 
   message = delivery.message
   keywords = message.labels.filter(label => plan.roles.role(label) is :keyword)
-  json.encode(Entry {
+  Entry {
     id: message.id,
     size: message.size,
     read: message.is_read,
@@ -33,9 +113,11 @@ pub fn line(plan: Plan, delivery: Delivery) -> Text {
     home: plan.names.folders[delivery.home],
     copies: sorted_names(plan.names.folders, delivery.copies),
     keywords: sorted_names(plan.names.keywords, keywords),
-  })
+  }
 }
 
 fn sorted_names(names: Map<Label, Text>, named: [Label]) -> List<Text> {
+  claim are_names_of(result, named, names)
+
   named.map(label => "{names[label]}").sorted()
 }

@@ -29,6 +29,9 @@ expect_exit 2 "$PROGRAM" - --budget 1kB -o in < in
 expect_text err 'would overwrite the export'
 expect_text in '"labels"'
 
+expect_exit 2 "$PROGRAM" in --budget 1kB -o /dev/zero
+expect_text err 'pipe or a device'
+
 expect_exit 2 "$PROGRAM" missing --budget 1kB
 expect_text err 'no such file or folder'
 
