@@ -39,16 +39,52 @@ const headings: List<Text> = [
 const alignments: List<Align> = [:left, :left, :right, :right, :right, :right, :right, :right]
 
 fn label_table(plan: Plan) -> Text {
-  measured = coverage.measure(plan.deliveries, plan.roles)
-  var rows: List<List<Text>> = [headings]
-  for label in measured.keys().sorted_by(each => unicode.name_key(each.title())) {
-    rows.push(row(plan, label, measured[label]))
+  header: List<List<Text>> = [headings]
+  unicode.format_table(header + rows(plan), alignments)
+}
+
+// Whether a row shows a label's true counts, under the headings above.
+spec fn is_row_for(cells: [Text], label: Label, plan: Plan) -> Bool {
+  any counts: Coverage {
+    counts.is_right(label, plan.deliveries, plan.roles) and spells_out(cells, label, counts)
+  }
+}
+
+spec fn spells_out(cells: [Text], label: Label, counts: Coverage) -> Bool {
+  found = counts.direct + counts.copied
+  cells.size == 8
+    and cells[0] == label.title()
+    and is_percentage(cells[2], found, found + counts.missing)
+    and cells[3] == decimal_with_commas(found)
+    and cells[4] == decimal_with_commas(counts.missing)
+    and cells[5] == decimal_with_commas(counts.copied)
+    and cells[6] == decimal_with_commas(counts.guests)
+    and cells[7] == decimal_with_commas(counts.discarded)
+}
+
+spec fn is_percentage(text: [u8], found: Int, total: Int) -> Bool {
+  if total == 0 { text == "-" } else { text == signed_decimal(100 * found / total) + "%" }
+}
+
+fn rows(plan: Plan) -> List<List<Text>> {
+  claim every cells in result {
+    any label: Label { is_row_for(cells, label, plan) }
   }
 
-  unicode.format_table(rows, alignments)
+  claim every delivery in plan.deliveries {
+    every label in delivery.message.labels {
+      any cells in result { is_row_for(cells, label, plan) }
+    }
+  }
+
+  measured = coverage.measure(plan.deliveries, plan.roles)
+  labels = measured.keys().sorted_by(each => unicode.name_key(each.title()))
+  labels.map(label => row(plan, label, measured[label]))
 }
 
 fn row(plan: Plan, label: Label, counts: Coverage) -> List<Text> {
+  claim spells_out(result, label, counts)
+
   var cells: List<Text> = [
     label.title(),
     destination(plan, label),
@@ -72,6 +108,9 @@ fn destination(plan: Plan, label: Label) -> Text {
 
 // Rounds down, so that 100% means that nothing is missing.
 fn percentage(found: Int, total: Int) -> Text {
+  claim is_percentage(result, found, total)
+  claim if 0 <= found <= total { (result == "100%") == (0 < found == total) }
+
   if total == 0 { "-" } else { "{found * 100 / total}%" }
 }
 
