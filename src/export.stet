@@ -24,6 +24,11 @@ pub fn parse(export: [u8], edit spellings: Spellings) -> List<Message> {
     every message in result { message.has_each_label_once() }
   }
 
+  // No line is skipped unless it's blank.
+  claim if succeeds {
+    result.size == export.parts('\n').count(text => text.trim().size > 0)
+  }
+
   var listed = List<Message>(), number = 0
   for text in export.split('\n') {
     number += 1
@@ -41,6 +46,11 @@ pub fn parse(export: [u8], edit spellings: Spellings) -> List<Message> {
 fn Line.to_message(self, edit spellings: Spellings) -> Message {
   claim result.id == @id and result.size == @size and result.is_read == @read
   claim result.has_each_label_once()
+  claim every link: Text {
+    result.links.has(link)
+      == (not link.is_blank()
+        and (@in_reply_to == link or (@references is some(ids) and ids.has(link))))
+  }
 
   labels = Set.of(@labels.map(name => spellings.resolve(name))).keys()
   var links = copy @references else []

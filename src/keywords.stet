@@ -19,6 +19,12 @@ pub fn choose(
   goal: Goal,
 ) {
   claim roles.keywords.size <= max(limit, old roles.keywords.size)
+  claim identical(roles.pinned, old roles.pinned)
+  claim every label: Label {
+    if label is not :custom(_) or roles.pinned.has(label) {
+      roles.role(label) == (old roles).role(label)
+    }
+  }
 
   var contests = conversations.map(conversation => homes.candidates(conversation, roles, sizes))
 

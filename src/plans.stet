@@ -4,6 +4,7 @@ import ./copies { Usage }
 import ./deliveries { Delivery, stored_bytes }
 import ./homes
 import ./keywords
+import ./labels { Label }
 import ./messages { LabelSizes, Message }
 import ./names { Names }
 import ./roles { Roles }
@@ -59,6 +60,15 @@ pub fn make(listed: [Message], server: Server, pins: Roles = Roles {}) -> Plan {
   claim if succeeds { stored_bytes(result.deliveries) <= server.budget }
   claim if succeeds {
     result.names.keywords.size <= result.roles.keywords.size <= server.keyword_limit
+  }
+
+  // What the user chose for a label stands, and planning makes no standard label a keyword.
+  claim if succeeds {
+    every label: Label {
+      if label is not :custom(_) or pins.pinned.has(label) {
+        result.roles.role(label) == pins.role(label)
+      }
+    }
   }
 
   merged = messages.merge_duplicates(listed)

@@ -11,6 +11,12 @@ pub data Roles {
 }
 
 pub fn Roles.role(self, label: Label) -> Role {
+  // Many claims call this, so they'd all share a slip in it.
+  claim (result is :flag) == (label is :starred)
+  claim (result is :keyword) == (label is not :starred and @keywords.has(label))
+  claim (result is :folder)
+    == not (label is :starred or @keywords.has(label) or @dropped.has(label))
+
   if label is :starred { return :flag }
   if @keywords.has(label) { return :keyword }
   if @dropped.has(label) { :dropped } else { :folder }
