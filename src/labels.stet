@@ -68,6 +68,21 @@ test "a standard label is known by each service's name for it" {
   expect standard_label(each("Trash talk", "Work/Trash", "")) is none
 }
 
+test "every English name is known, with or without a service's prefix" {
+  prefix = each("", "[Gmail]/", "[Google Mail]/", "\\")
+  for (label, names) in [
+    (Label.inbox, "Inbox"),
+    (Label.sent, "Sent,Sent Mail,Sent Items,Sent Messages"),
+    (Label.drafts, "Drafts,Draft"),
+    (Label.archive, "Archive,Archived"),
+    (Label.trash, "Trash,Bin,Deleted Items,Deleted Messages"),
+    (Label.spam, "Spam,Junk,Junk Email,Junk E-mail,Junk Mail"),
+    (Label.starred, "Starred,Flagged"),
+  ] {
+    for name in names.split(',') { expect standard_label("{prefix}{name}") == label }
+  }
+}
+
 test "spellings that differ in case, spaces or Unicode form are one label" {
   var spellings = Spellings()
   expect spellings.resolve(" Café") == :custom("Café")

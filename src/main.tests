@@ -176,6 +176,27 @@ test "a label can be renamed, if it exists and gets one new name" with scenarios
   })
 }
 
+test "a line break in an id or a label adds no line to the manifest or the report" with scenarios {
+  with_tool(() => {
+    write_file("mail", `{"id":"a\nb","size":1,"read":true,"labels":["x\nWork  folder"]}`)
+    expect run_command("mail --budget 1kB -o out").stdout.lines().size == 7
+    expect read_file("out")
+      == `{"id":"a\nb","size":1,"read":true,"flagged":false,"home":"x_Work  folder","copies":[],"keywords":[]}`
+        + "\n"
+  })
+}
+
+test "the largest message fits the largest budget, with no room for a copy" with scenarios {
+  with_tool(() => {
+    write_file("mail", `{"id":"a","size":72057594037927936,"read":true,"labels":["Inbox","Sent"]}`)
+    expect run_command("mail --budget 64PiB -o out").stdout
+      .contains("A budget of 144115188075855872 bytes would fit every copy.")
+    expect read_file("out")
+      == `{"id":"a","size":72057594037927936,"read":true,"flagged":false,"home":"INBOX","copies":[],"keywords":[]}`
+        + "\n"
+  })
+}
+
 const archived_mail = [
   `{"id":"a","size":1,"read":true,"labels":["Archive","Work"]}`,
   `{"id":"b","size":1,"read":true,"labels":["Archive"]}`,

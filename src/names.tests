@@ -38,9 +38,20 @@ test "Archive keeps its folder's name when it's dropped or a keyword" {
   expect used.map(each => "{names[each]}") == ["Archive", "archive_2"]
 }
 
-test "no keyword marks mail as spam" {
-  used = label_list("Jünk")
-  expect assign(used, Roles { keywords: Set.of(used) }).keywords[used[0]] == "Junk_2"
+test "no keyword marks mail as spam, or as not spam" {
+  (title, expected) = each(("Jünk", "Junk_2"), ("NonJunk", "NonJunk_2"), ("notjunk", "notjunk_2"))
+  used = label_list(title)
+  expect assign(used, Roles { keywords: Set.of(used) }).keywords[used[0]] == expected
+}
+
+test "any title gives names that a server accepts" (title: Text) {
+  keyword = keyword_name(title)
+  expect 1 <= keyword.size <= 42
+  expect keyword.bytes.all(byte => byte is 'a'..='z' | 'A'..='Z' | '0'..='9' | '-' | '_')
+  for level in folder_name(title).split('/') {
+    expect not level.is_empty() and level[0] is not '#' | '~'
+    expect level.bytes.all(byte => byte is not 0..=31 | 127 | '.' | '*' | '%' | '\\' | '"')
+  }
 }
 
 // Titles are built from few pieces, so that their names often clash.
