@@ -60,8 +60,15 @@ pub fn assign(used: [Label], roles: Roles) -> Names {
     chosen.map(label => (label, keyword_name(label.title()))),
     reserved_keywords,
   )
-  proof pigeonhole(keywords.keys(), label => label, roles.keywords.keys())
+  proof no_more_names_than_labels(keywords, roles.keywords)
   Names { folders, keywords }
+}
+
+proof fn no_more_names_than_labels(names: Map<Label, Text>, labels: Set<Label>) {
+  require every label, _ in names { labels.has(label) }
+  claim names.size <= labels.size
+
+  pigeonhole(names.entry_list(), entry => entry.key, labels.items().map(entry => entry.key))
 }
 
 // Gives each label the name that it prefers, with a number if that's taken or reserved.
@@ -94,7 +101,12 @@ fn add_names(edit names: Map<Label, Text>, preferred: [(Label, Text)], reserved:
       name = "{wanted}_{number}"
     }
 
-    taken.add(unicode.name_key(name))
+    key = unicode.name_key(name)
+
+    // These steps keep the search short: the new name is apart from each earlier one.
+    prove every _, other in names { unicode.name_key(other) != key and other != name }
+    taken.add(key)
+    prove every _, other in names { taken.has(unicode.name_key(other)) }
     names[label] = name
   }
 }
