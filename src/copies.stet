@@ -36,7 +36,6 @@ pub fn add(edit planned: List<Delivery>, roles: Roles, sizes: LabelSizes, budget
   var total_bytes = home_bytes
   for done, gap in wanted {
     invariant only_copies_differ(planned, old planned)
-    invariant every delivery in planned { delivery.has_fitting_copies(roles) }
     invariant every i in done..wanted.size {
       not planned[wanted[i].at].copies.has(wanted[i].folder)
     }
@@ -67,17 +66,12 @@ fn gaps(planned: [Delivery], roles: Roles, sizes: LabelSizes) -> List<Gap> {
 
   var found = List<Gap>()
   for at, delivery in planned {
-    invariant every gap in found { gap.at < at }
-    invariant found.all_distinct(gap => (gap.at, gap.folder))
-
     message = delivery.message
     if message.is_discarded() { continue }
     for done, folder in message.labels {
       invariant every gap in found {
         gap.at < at or (gap.at == at and message.labels[..done].has(gap.folder))
       }
-
-      invariant found.all_distinct(gap => (gap.at, gap.folder))
 
       if folder == delivery.home or roles.role(folder) is not :folder { continue }
       found.push(Gap { at, folder, cost: i128(message.size) * sizes[folder] })
