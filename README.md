@@ -34,7 +34,7 @@ That prints:
 | `--keywords N` | How many keywords the server offers. 5 by default. |
 | `-o FILE` | Where to write the manifest. Leave it out to see just the report. |
 | `--as-folder LABEL`, `--as-keyword LABEL` | Choose what a label becomes. |
-| `--drop LABEL` | Spend nothing on a label, such as "All Mail". Its messages are still delivered. |
+| `--drop LABEL` | Spend nothing on a label, such as "All Mail". Its messages are still delivered. Mail with no other folder lives in Archive even if you drop that label. |
 | `--rename OLD=NEW` | Rename a label, or merge it into another. If your trash or spam label isn't in English, name it this way: `--rename Papierkorb=Trash`. |
 
 The options for labels can be repeated. It exits with 1 if the export has a bad line or the budget can't hold each message once, and with 2 for a wrong option or a file that can't be read or written.
@@ -59,13 +59,32 @@ It has a line for each distinct message. Deliver the message to `home` and to ea
 These choices are greedy, so the plan may not be the best possible one. A million messages take about 5 seconds and 1 GB of memory.
 
 ## What's proved and what's tested
-Proved, for every plan that's made:
-- Each id in the export is planned exactly once, with one main home, and no other id is.
-- A message is read exactly when all the lines that list it say so.
-- Homes and copies together fit the budget. Planning refuses a budget only if it can't hold each message once.
-- A message's home is trash or spam only if all its own lines have one of those labels, and no copy goes to either.
-- A copy only goes to a label that the message had, and never to its home.
-- No more labels become keywords than the server offers.
-- A manifest line reads back with the planned id, size, read state, home and number of copies.
+The proofs start from the export's lines, once each has been decoded and its labels recognized. They end at the text of the manifest and the cells of the report's table. They cover every run that finishes, and rely on the claims of Stet's libraries.
 
-Only tested: reading the export and the options, recognizing the names of trash and spam, finding conversations and keeping them together, which homes, keywords and copies are picked, the names of folders and keywords, the report, and saving the manifest whole or not at all. The tests compare the command with a slow model on generated mailboxes, cut the power as it saves, and run it on 100,000 messages.
+**Messages**
+- No line is skipped unless it's blank. Each id is planned exactly once, with one main home, and no other id is.
+- A message is read exactly when all its lines say so. It has their largest size, and just their labels and reply links. It loses the labels Trash and Spam if one of its lines has neither.
+
+**Homes and copies**
+- A message lives in trash or spam exactly when all its own lines have one of those labels. Drafts holds just the drafts that aren't there.
+- Two messages are in one conversation exactly when a chain of reply links joins them. A conversation shares one home, apart from its drafts, trash and spam.
+- Homes and copies together fit the budget. Planning refuses a budget only if it can't hold each message once.
+- A copy only goes to the folder of a label that the message had. It never goes to its home, to trash or spam, or twice to one folder, and trash and spam get no copies.
+- Planning never changes what you chose for a label.
+
+**Names**
+- No two labels share a folder or a keyword, even if case is ignored in the names that you made. Only trash and spam get the folders `Trash` and `Junk`.
+- The manifest uses no more keywords than the server offers.
+
+**The manifest and the report**
+- The only thing that's saved is the plan's whole manifest, which has one line for each message. A line reads back with the planned id, size, read state, flag, home, copies and keywords.
+- Each label of a planned message has a row, whose Complete, Found, Missing, Copies, Guests and Discarded are right. A message counts as found only if its line in the manifest puts it under that label. A row says 100% only if nothing is missing.
+
+**Only tested**
+- Decoding a line and the options, and which label a spelling or a rename stands for. That includes recognizing the names of trash and spam.
+- Which homes, keywords and copies are picked among those that the rules allow. A plan with no keywords or copies would satisfy the proofs.
+- How names are respelled, so that a server accepts them and no folder is inside the trash or spam.
+- The lines above the report's table, its Becomes column, its order and its layout, and the warnings.
+- That the manifest's text reaches the file, whole or not at all, and never replaces the export.
+
+The tests compare the whole manifest and report with a slow model, on generated mailboxes with generated options and labels that need respelling. They also cut the power as the command saves, and run it on 100,000 messages. It isn't proved that the command never panics: some indexes and counts are checked as it runs.
