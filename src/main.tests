@@ -99,6 +99,17 @@ test "the manifest never replaces the export" with scenarios {
   })
 }
 
+test "the manifest never replaces an export that came through a pipe" with scenarios {
+  with_tool(() => {
+    run = run_command("- --budget 1kB -o mail", input: mail)
+    expect read_file("mail") == mail
+    expect run == refusal(
+      2,
+      "the manifest would overwrite a file that may be the export, and is no manifest",
+    )
+  })
+}
+
 test "whatever fails, the manifest is the old one or the whole new one" with scenarios {
   with_tool(() => {
     write_file("out", "old")
