@@ -110,6 +110,40 @@ test "the manifest never replaces an export that came through a pipe" with scena
   })
 }
 
+const planned_fields =
+  `"id":"a","size":1,"read":true,"flagged":false,"home":"A","copies":[],"keywords":[]`
+
+type FileLine = planned | blank | exported | planned_and_exported | foreign | damaged
+
+table text_of(line: FileLine) -> Text {
+  :planned              => "\{{planned_fields}}"
+  :blank                => " "
+  :exported             => `{"id":"a","size":1,"read":true,"labels":["A"]}`
+  :planned_and_exported => "\{{planned_fields},\"labels\":[]}"
+  :foreign              => `{"messageId":"a","bytes":1}`
+  :damaged              => `{"id":"a","si`
+}
+
+// A filter can turn any file into an export, so what's piped needn't resemble the file.
+test "a piped run replaces an earlier manifest, and no other file" (
+  drawn: List<FileLine>,
+  has_cr: Bool,
+) with scenarios {
+  with_tool(() => {
+    lines = drawn.first_items(4)
+    before = lines.map(line => text_of(line)).join(if has_cr { "\r\n" } else { "\n" })
+    write_file("out", before)
+    expect run_command("mail --budget 1kB -o fresh").exit_code == 0
+
+    run = run_command("- --budget 1kB -o out", input: mail)
+    if lines.all(line => line is :planned | :blank) {
+      expect run.exit_code == 0 and read_file("out") == read_file("fresh")
+    } else {
+      expect read_file("out") == before and run.exit_code == 2
+    }
+  })
+}
+
 test "whatever fails, the manifest is the old one or the whole new one" with scenarios {
   with_tool(() => {
     write_file("out", "old")

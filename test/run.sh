@@ -29,6 +29,25 @@ expect_exit 2 "$PROGRAM" - --budget 1kB -o in < in
 expect_text err 'would overwrite the export'
 expect_text in '"labels"'
 
+# The export survives, by whatever route it arrives.
+cp in original
+ln in hard_link
+ln -s in soft_link
+for route in \
+  '"$PROGRAM" hard_link "$@"' \
+  '"$PROGRAM" soft_link "$@"' \
+  '"$PROGRAM" /dev/stdin "$@" < in' \
+  '"$PROGRAM" - "$@" <> in' \
+  'cat in | "$PROGRAM" - "$@"' \
+  'cat in | "$PROGRAM" /dev/stdin "$@"' \
+  'sed s/Tax/Home/ in | "$PROGRAM" - "$@"' \
+  ': > in; (sleep 0.2; cat original) | tee in | "$PROGRAM" - "$@"'
+do
+  expect_exit 2 sh -c "$route" sh --budget 1kB -o in
+  expect_text err 'would overwrite'
+  cmp original in
+done
+
 expect_exit 2 "$PROGRAM" in --budget 1kB -o /dev/zero
 expect_text err 'pipe or a device'
 
