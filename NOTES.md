@@ -35,3 +35,4 @@
 - Renames don't chain, so two labels can trade names. They apply to the labels in `--as-folder`, `--as-keyword` and `--drop` too.
 - Percentages round down, so 100% means that nothing is missing.
 - The manifest is in the export's order. It has to be a regular file, and not the export itself.
+- If the export comes through a pipe, the manifest replaces only an earlier manifest or a blank file, since any other could have fed the pipe.

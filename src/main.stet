@@ -70,21 +70,35 @@ fn spellings_with(renames: [(Text, Text)]) -> Spellings {
 }
 
 fn export_bytes(options: Options) -> List<u8> {
-  if options.export.path() is some(path) {
-    if io.stat(path) is some(source) { refuse_to_overwrite(source, options) }
-    return io.reader(path).read_all()
-  }
+  (bytes, source) = read_source(options.export)
 
-  redirected = io.open_stdin() else return io.read_stdin()
-  refuse_to_overwrite(redirected.stat(), options)
-  redirected.read_all()
+  // This comes after the read, since what feeds a pipe may also be writing the file.
+  if options.manifest is some(file) { refuse_to_overwrite(file.path(), source) }
+  bytes
 }
 
-fn refuse_to_overwrite(source: io.Stat, options: Options) {
-  file = options.manifest else return
-  if io.stat(file.path()) is some(target) and target.is_same_file(source) {
+// Also returns what the bytes came from, if that's known.
+fn read_source(source: cli.FileOrDash) -> (List<u8>, io.Stat?) {
+  if source.path() is some(path) { return (io.reader(path).read_all(), io.stat(path)) }
+  redirected = io.open_stdin() else return (io.read_stdin(), none)
+  (redirected.read_all(), redirected.stat())
+}
+
+fn refuse_to_overwrite(path: Path, source: io.Stat?) {
+  target = io.stat(path) else return
+  if target.kind is not :file { return }  // `save` never replaces anything else.
+  if source is some(known) and known.kind is :file {
+    if not target.is_same_file(known) { return }
     fail UsageError { reason: "the manifest would overwrite the export" }
   }
+
+  // Any file could have fed a pipe, so only an earlier manifest is safe to replace.
+  io.reader(path).each_line(line => {
+    if line.trim().is_empty() or manifest.is_entry(line) { return }
+    fail UsageError {
+      reason: "the manifest would overwrite a file that may be the export, and is no manifest",
+    }
+  })
 }
 
 fn read_export(options: Options, edit spellings: Spellings) -> List<Message> {

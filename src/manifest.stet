@@ -14,6 +14,12 @@ pub data Entry is Json {
   keywords: List<Text>,
 }
 
+// No line of an export is one, since it has `labels`.
+pub fn is_entry(text: [u8]) -> Bool {
+  _ = json.decode_strict<Entry>(text) catch _ { return false }
+  true
+}
+
 // Whether an entry says just what was planned for a message.
 pub spec fn Entry.describes(self, delivery: Delivery, plan: Plan) -> Bool {
   message = delivery.message
