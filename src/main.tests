@@ -78,6 +78,27 @@ test "lines that disagree about a message get a warning" with scenarios {
   })
 }
 
+test "a sent reply stays with its conversation, though its deleted draft has the same id"
+    with scenarios {
+  with_tool(() => {
+    write_file(
+      "mail",
+      [
+        `{"id":"ask","size":1,"read":true,"labels":["Work"]}`,
+        `{"id":"reply","size":1,"read":true,"labels":["Drafts","Trash"],"in_reply_to":"ask"}`,
+        `{"id":"reply","size":1,"read":true,"labels":["Sent"],"in_reply_to":"ask"}`,
+      ].join("\n"),
+    )
+    expect run_command("mail --budget 1kB -o out").exit_code == 0
+    expect read_file("out")
+      == [
+        `{"id":"ask","size":1,"read":true,"flagged":false,"home":"Work","copies":[],"keywords":[]}`,
+        `{"id":"reply","size":1,"read":true,"flagged":false,"home":"Work","copies":["Sent"],"keywords":[]}`,
+        "",
+      ].join("\n")
+  })
+}
+
 test "the manifest has a line for each message" with scenarios {
   with_tool(() => {
     expect run_command("mail --budget 1kB -o out") == run_command("mail --budget 1kB")
