@@ -14,6 +14,8 @@ pub fn Message.is_discarded(self) -> Bool { @labels.has(:trash) or @labels.has(:
 // Claims use this in place of `is_discarded`, so that a slip there can't change them too.
 pub spec fn Message.is_in_bin(self) -> Bool { @labels.has(:trash) or @labels.has(:spam) }
 
+pub spec fn Message.is_live_draft(self) -> Bool { @labels.has(:drafts) and not @is_in_bin() }
+
 pub spec fn Message.has_each_label_once(self) -> Bool { @labels.all_distinct(label => label) }
 
 // Whether a message may live in a folder. Trash, spam and drafts live in their own, and nothing

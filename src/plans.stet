@@ -57,6 +57,14 @@ pub fn make(listed: [Message], server: Server, pins: Roles = Roles {}) -> Plan {
     every delivery in result.deliveries { messages.comes_from(delivery.message, listed) }
   }
 
+  // Drafts holds just the messages that the old mailbox showed there.
+  claim if succeeds {
+    every delivery in result.deliveries {
+      (delivery.home is :drafts)
+        == any line in listed { line.id == delivery.message.id and line.is_live_draft() }
+    }
+  }
+
   claim if succeeds { stored_bytes(result.deliveries) <= server.budget }
   claim if succeeds {
     result.names.keywords.size <= result.roles.keywords.size <= server.keyword_limit
