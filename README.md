@@ -44,7 +44,7 @@ It has a JSON object on each line, as in [demo/export.jsonl](demo/export.jsonl).
 
     {"id":"accept","size":4000,"read":true,"labels":["House","Sent"],"in_reply_to":"quote"}
 
-`id`, `size` (in bytes), `read` and `labels` are required. `in_reply_to` (an id) and `references` (a list of ids) are optional, and other fields are ignored. Lines with the same id are one message, with all their labels. If they disagree, you get a warning: the message takes the largest size, is unread if any line says so, and is trash or spam only if every line says so.
+`id`, `size` (in bytes), `read` and `labels` are required. `in_reply_to` (an id) and `references` (a list of ids) are optional, and other fields are ignored. Lines with the same id are one message, with all their labels. If they disagree, you get a warning: the message takes the largest size, is unread if any line says so, and is trash or spam only if every line says so. A draft in the trash or spam doesn't make a draft of a message that another line keeps.
 
 ## The manifest
 It has a line for each distinct message. Deliver the message to `home` and to each folder in `copies`, with the same read state, flag and keywords in all of them. Folder names are UTF-8, and nest with `/`.
@@ -63,10 +63,10 @@ The proofs start from the export's lines, once each has been decoded and its lab
 
 **Messages**
 - No line is skipped unless it's blank. Each id is planned exactly once, with one main home, and no other id is.
-- A message is read exactly when all its lines say so. It has their largest size, and just their labels and reply links. It loses the labels Trash and Spam if one of its lines has neither.
+- A message is read exactly when all its lines say so. It has their largest size, and just their labels and reply links. If one of its lines is outside trash and spam, it loses those two labels, and Drafts too unless such a line has it.
 
 **Homes and copies**
-- A message lives in trash or spam exactly when all its own lines have one of those labels. Drafts holds just the drafts that aren't there.
+- A message lives in trash or spam exactly when all its own lines have one of those labels. It lives in Drafts exactly when one of its lines is a draft that's not in trash or spam.
 - Two messages are in one conversation exactly when a chain of reply links joins them. A conversation shares one home, apart from its drafts, trash and spam.
 - Homes and copies together fit the budget. Planning refuses a budget only if it can't hold each message once.
 - A copy only goes to the folder of a label that the message had. It never goes to its home, to trash or spam, or twice to one folder, and trash and spam get no copies.

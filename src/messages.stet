@@ -23,7 +23,7 @@ pub spec fn Message.has_each_label_once(self) -> Bool { @labels.all_distinct(lab
 pub spec fn Message.may_live_in(self, home: Label) -> Bool {
   (home is :trash) == @labels.has(:trash)
     and (home is :spam) == (@labels.has(:spam) and not @labels.has(:trash))
-    and (home is :drafts) == (@labels.has(:drafts) and not @is_in_bin())
+    and (home is :drafts) == @is_live_draft()
 }
 
 // Whether one replies to the other, or both reply to one id, even if the export lacks it.
@@ -68,7 +68,7 @@ pub fn label_sizes(messages: [Message]) -> LabelSizes {
 
 // Takes in another listing of the same message. Where the two disagree, the side that loses least
 // wins: unread mail still gets noticed, either listing fits, and deleting a duplicate doesn't
-// delete the original.
+// delete the original. A deleted draft doesn't make a draft of the message that was kept.
 fn Message.absorb(edit self, other: Message) {
   claim @id == old @id
   claim @is_read == (old @is_read and other.is_read)
@@ -79,15 +79,22 @@ fn Message.absorb(edit self, other: Message) {
   claim every label: Label {
     @labels.has(label)
       == (((old @labels).has(label) or other.labels.has(label))
-        and (label is not :trash | :spam or @is_in_bin()))
+        and (label is not :trash | :spam or @is_in_bin())
+        and (label is not :drafts
+          or @is_in_bin()
+          or (old self).is_live_draft()
+          or other.is_live_draft()))
   }
 
   is_kept = not @is_discarded() or not other.is_discarded()
+  is_draft = @fixed_home() == :drafts or other.fixed_home() == :drafts
   @size = max(@size, other.size)
   @is_read = @is_read and other.is_read
   @links.extend(other.links)
   for label in other.labels { @labels.push_unique(label) }
-  if is_kept { @labels.retain(label => not label.is_trash_or_spam()) }
+  if is_kept {
+    @labels.retain(label => not label.is_trash_or_spam() and (label is not :drafts or is_draft))
+  }
 }
 
 // Whether a message keeps all that one of its lines says, apart from what `absorb` settles.
@@ -98,7 +105,8 @@ pub spec fn stands_for(message: Message, listing: Message) -> Bool {
     and (listing.is_in_bin() or not message.is_in_bin())
     and (every link in listing.links { message.links.has(link) })
     and every label in listing.labels {
-      message.labels.has(label) or (label is :trash | :spam and not message.is_in_bin())
+      message.labels.has(label)
+        or (label is :trash | :spam | :drafts and listing.is_in_bin() and not message.is_in_bin())
     }
 }
 
@@ -108,6 +116,9 @@ pub spec fn comes_from(message: Message, listed: [Message]) -> Bool {
   (any line in listed { line.id == id and line.is_read == message.is_read })
     and (any line in listed { line.id == id and line.size == message.size })
     and (any line in listed { line.id == id and line.is_in_bin() == message.is_in_bin() })
+    and (any line in listed {
+      line.id == id and line.is_live_draft() == message.is_live_draft()
+    })
     and (every label in message.labels {
       any line in listed { line.id == id and line.labels.has(label) }
     })

@@ -23,3 +23,15 @@ test "listings that disagree are reported, and merge the safe way in either orde
 test "a message that every listing discards stays discarded" {
   expect merge_duplicates([mail("a", "Trash"), mail("a", "Spam")]) == [mail("a", "Trash Spam")]
 }
+
+test "a message that's kept is a draft only if a listing that's kept says so" {
+  deleted_draft = mail("a", each("Drafts Trash", "Drafts Spam"))
+  kept = mail("a", each("Sent", "Drafts"))
+  expect merge_duplicates(each([deleted_draft, kept], [kept, deleted_draft])) == [kept]
+}
+
+test "a draft stays one when it's listed again without that label" {
+  again = mail("a", each("", "Trash"))
+  draft = mail("a", "Drafts")
+  expect merge_duplicates(each([draft, again], [again, draft])) == [draft]
+}

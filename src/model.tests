@@ -146,12 +146,15 @@ fn distinct_mail(lines: [Mail]) -> List<Mail> {
   Set.of(lines.map(line => "{line.id}")).keys().map(id => {
     same = lines.filter(line => line.id == id)
     labels = Set.of(same.flat_map(line => line.labels)).keys()
+    kept = same.filter(line => not line.is_binned())
     Mail {
       id,
       size: same.map(line => line.size).max() else panic("the id came from a line"),
       read: same.all(line => line.read),
       labels: labels.filter(
-        label => label is not "Trash" | "Spam" or same.all(line => line.is_binned())
+        label => label is not "Trash" | "Spam" | "Drafts"
+          or kept.is_empty()
+          or kept.any(line => line.labels.has(label))
       ),
       references: same.flat_map(line => line.references),
     }
