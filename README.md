@@ -81,10 +81,12 @@ The proofs start from the export's lines, once each has been decoded and its lab
 - Each label of a planned message has a row, whose Complete, Found, Missing, Copies, Guests and Discarded are right. A message counts as found only if its line in the manifest puts it under that label. A row says 100% only if nothing is missing.
 
 **Only tested**
-- Decoding a line and the options, and which label a spelling or a rename stands for. That includes recognizing the names of trash and spam.
-- Which homes, keywords and copies are picked among those that the rules allow. A plan with no keywords or copies would satisfy the proofs.
-- How names are respelled, so that a server accepts them and no folder is inside the trash or spam.
-- The lines above the report's table, its Becomes column, its order and its layout, and the warnings.
-- That the manifest's text reaches the file, whole or not at all, and never replaces the export.
+- Decoding the lines, of which the proofs only check that each gives one message.
+- Reading the options, and passing your choices for labels on to planning.
+- Which label a spelling or a rename stands for. That includes recognizing the names of trash and spam.
+- Which homes, keywords and copies are picked among those that the rules allow. A plan with no keywords or copies, and every conversation in Archive, would satisfy the proofs.
+- How names are respelled, so that they have no character that a server would misread and no folder is inside the trash or spam.
+- The lines above the report's table, its Becomes column, its order and its layout, that it's printed, and the warnings.
+- That the manifest's text reaches the file that you named, whole or not at all, and never replaces the export.
 
 The tests compare the whole manifest and report with a slow model, on generated mailboxes with generated options and labels that need respelling. They also cut the power as the command saves, and run it on 100,000 messages. It isn't proved that the command never panics: some indexes and counts are checked as it runs.
