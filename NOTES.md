@@ -1,12 +1,18 @@
 # Notes
 
 ## Open questions
+- **Is a label that you made and called Bin or Junk really trash or spam?** We say yes, with no warning, even if the export also has Trash or Spam. So mail labeled Inbox and Bin is filed in Trash, and Bin gets no row in the report. Draft, Archived and Flagged go the same way. `--rename Bin=Bins` avoids it. We could instead warn or refuse when an export has two such names.
+- **Should more names count as trash or spam?** `[Imap]/Trash`, `INBOX/Trash`, Deleted, Bulk and names in other languages are ordinary labels until they're renamed. So their mail can follow its conversation into the inbox, or take live mail into a folder of that name. Knowing more names would also catch more labels that people made.
 - **What does the export look like?** The spec names no format. We read JSON Lines, as README.md describes.
-- **What makes two messages distinct?** We go by the id alone. Lines that share an id are one message, even if their sizes differ.
+- **What makes two messages distinct?** We go by the id alone. Lines that share an id are one message, even if their sizes differ. So two messages that a faulty mailer gave one id get one line in the manifest, and a warning only if their size, read state or trash differs. We could instead refuse lines whose sizes differ.
 - **What if those lines disagree?** We take the side that loses least: unread over read, the larger size, and kept over trash or spam.
+- **What if one line is a draft, and another has the same message as sent?** Unless that draft is in trash or spam, the message lives in Drafts, and that alone gives no warning. An export may list a real draft once for each of its labels, so a line without Drafts proves nothing. We could instead let Sent win.
 - **What if the budget can't hold each message once?** We refuse, say how much is needed and write nothing, since that plan couldn't be delivered.
 - **Which comes first, a conversation or a label?** The conversation does. A message follows it even out of its own label's folder, and gets a copy there if there's room.
-- **Where does mail with no folder go if Archive is dropped or made a keyword?** Still to the folder Archive, since every message needs a home. The label then wins no conversation and gets no copies. Its row in the report says what the label became, and still counts the mail that lives there.
+- **How many folders may a tight budget turn into keywords?** As many as there are keywords left, even once the copies fit. A budget that's one byte short can turn five folders into keywords, and send their mail to Archive, where one would have done. `--as-folder` prevents it. We could instead stop as soon as the copies fit.
+- **Where does mail with no folder go if Archive is dropped or made a keyword?** Still to the folder Archive, since every message needs a home. The label then wins no conversation and gets no copies. Its row in the report says what the label became, and still counts the mail that lives there. We could instead refuse those two options for Archive.
+- **Should an empty export be refused?** It gives an empty manifest and exit code 0. So a pipe whose writer failed replaces an earlier manifest with an empty or a short one, and only the report's count shows it.
+- **How closely should folders follow the server's rules?** A label is named by itself, and a folder's name is never cut. So `work/Tax` isn't put under `Work`, `Inbox/Tax` isn't respelled to `INBOX/Tax`, and if `a.b` has to become `a_b_2`, then `a.b/c` lands under the other label's `a_b`. A server may refuse a very long name.
 
 ## Rules that must always hold
 1. Every distinct message of mine has exactly one main home.
@@ -20,8 +26,9 @@
 ## Other rules
 - Ids are compared exactly, so `<a@x>` and `a@x` differ. A blank link is no link.
 - Links join messages through ids that the export lacks, and through trash, spam and drafts.
-- Labels that differ only in case, outer spaces or Unicode form are one label, spelled as it first appears.
+- Labels that differ only in case, outer spaces or Unicode form are one label, spelled as it first appears. Case follows Unicode's folding, so Maße and Masse are one label too.
 - Standard labels are known by their common English names, with or without `[Gmail]/` or `\`. So Bin and Deleted Items are Trash, and Junk is Spam.
+- Trash and spam keep their keywords and their flag in the manifest, though the report counts them as discarded.
 - For a message that has several, Trash wins over Spam, and Spam over Drafts.
 - A tie between homes or between keywords goes to the rarer label, and then to the first by name. A tie between copies goes by id, and then by label.
 - A keyword is first worth the copies that it saves, less its messages that it leaves with no folder. If the copies then don't all fit, leftover keywords go by the copies saved alone.
@@ -32,6 +39,7 @@
 - A keyword is ASCII and cut to 42 bytes. It's never Junk, NonJunk or NotJunk, which mail clients act on.
 - Names that clash get `_2`, `_3` and so on.
 - Trash, Spam, Drafts and Starred can't be given another role. An option that names a label which no message has is refused.
+- A rename goes by the export's spelling, so `--rename Sent=Mine` doesn't match `[Gmail]/Sent Mail`. It doesn't rename the labels nested under it.
 - Renames don't chain, so two labels can trade names. They apply to the labels in `--as-folder`, `--as-keyword` and `--drop` too.
 - Percentages round down, so 100% means that nothing is missing.
 - The manifest is in the export's order. It has to be a regular file, and not the export itself.

@@ -35,7 +35,7 @@ That prints:
 | `-o FILE` | Where to write the manifest. Leave it out to see just the report. |
 | `--as-folder LABEL`, `--as-keyword LABEL` | Choose what a label becomes. |
 | `--drop LABEL` | Spend nothing on a label, such as "All Mail". Its messages are still delivered. Mail with no other folder lives in Archive even if you drop that label. |
-| `--rename OLD=NEW` | Rename a label, or merge it into another. If your trash or spam label isn't in English, name it this way: `--rename Papierkorb=Trash`. |
+| `--rename OLD=NEW` | Rename a label, or merge it into another. If your trash or spam label isn't in English, name it this way: `--rename Papierkorb=Trash`. If a label of your own is called Bin or Junk, rename it, or its mail is filed as trash or spam. |
 
 The options for labels can be repeated. It exits with 1 if the export has a bad line or the budget can't hold each message once, and with 2 for a wrong option or a file that can't be read or written.
 
