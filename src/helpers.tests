@@ -1,4 +1,5 @@
-// Short ways to write labels and messages in tests.
+// Short ways to write labels, messages and the command's answers in tests.
+import server/scenarios { CommandResult }
 import ./labels { Label, standard_label }
 import ./messages { Message }
 
@@ -21,4 +22,19 @@ pub fn mail(
     labels: label_list(names),
     links: links.words().map(link => "{link}"),
   }
+}
+
+pub fn refusal(exit_code: u8, message: Str) -> CommandResult {
+  CommandResult { exit_code, stderr: "refolder: {message}\n" }
+}
+
+pub fn clash_refusal(clashes: Str) -> CommandResult {
+  refusal(
+    2,
+    "several labels stand {clashes}: use --rename to give them one name, or to keep your own apart",
+  )
+}
+
+pub fn guess_warning(name: Str, title: Str) -> Text {
+  "refolder: warning: read the label \"{name}\" as {title}; if it's your own, use --rename\n"
 }

@@ -1,8 +1,10 @@
 // These tests run the real main on a simulated machine.
+import json
 import server/scenarios {
   CommandResult, check_all_or_nothing, check_concurrent, read_file, run_command, write_file,
 }
 
+import ./helpers { clash_refusal, guess_warning, refusal }
 import ./model { Sample, check_against_model }
 
 const mail = [
@@ -44,10 +46,6 @@ const tight_report = """
 
 fn with_tool(scene: fn()) {
   scenarios.run(main, autostart: false, files: [("mail", mail)], scene)
-}
-
-fn refusal(exit_code: u8, message: Str) -> CommandResult {
-  CommandResult { exit_code, stderr: "refolder: {message}\n" }
 }
 
 test "the export comes from a file or from standard input" with scenarios {
@@ -239,6 +237,64 @@ test "a label can be renamed, if it exists and gets one new name" with scenarios
       == refusal(2, `no message has the label "Wrok"`)
     expect run_command("mail --budget 1kB --rename {each("Work=", "Work=A --rename Work=B")}")
       == refusal(2, `--rename needs exactly one new name for "Work"`)
+  })
+}
+
+// Returns an export of 10-byte messages that have these labels, separated by commas.
+fn export_of(labels: [Str]) -> Text {
+  List
+    .filled_by(labels.size, at => {
+      names = json.encode(labels[at].split(',').map(name => "{name}"))
+      `{"id":"` + "m{at}" + `","size":10,"read":true,"labels":` + names + "}\n"
+    })
+    .join("")
+}
+
+test "a label of my own called Bin or Junk is refused beside the real one" with scenarios {
+  with_tool(() => {
+    expect run_command("- --budget 100 -o out", input: export_of(["Inbox,Bin", "Trash"]))
+      == clash_refusal(`for trash ("Bin", "Trash")`)
+    expect run_command("- --budget 100 -o out --rename Werbung=Spam", input: export_of([
+      "Inbox,Junk", "Werbung",
+    ])) == clash_refusal(`for spam ("Junk", "Spam")`)
+    expect read_file("out") is none
+  })
+}
+
+const renamed_report = """
+  Mail      5 messages in 5 conversations
+  Split     0 conversations, by drafts, trash or spam
+  Keywords  1 of 5
+  Space     50 B of 100 B, with 0 B for 0 copies
+
+  Label  Becomes       Complete  Found  Missing  Copies  Guests  Discarded
+  Bins   keyword Bins      100%      1        0       0       0          0
+  Inbox  folder INBOX      100%      1        0       0       0          0
+  Spam   folder Junk       100%      2        0       0       0          0
+  Trash  folder Trash      100%      2        0       0       0          0
+
+  """
+
+test "a rename keeps such a label's mail, or bins it" with scenarios {
+  with_tool(() => {
+    write_file("mail", export_of(["Inbox,Bin", "Trash", "TRASH", "Junk", "Spam"]))
+    expect run_command("mail --budget 100")
+      == clash_refusal(`for trash ("Bin", "Trash") and for spam ("Junk", "Spam")`)
+    expect run_command("mail --budget 100 --rename Bin=Bins --rename Junk=Spam")
+      == CommandResult { stdout: renamed_report }
+  })
+}
+
+test "a lone label is taken as trash or spam, with a warning unless it has that name"
+    with scenarios {
+  with_tool(() => {
+    (name, title) = each(("Bin", "Trash"), ("[Gmail]/Trash", "Trash"), ("junk", "Spam"))
+    plain = run_command("- --budget 100", input: export_of(["Inbox, {title.upper_ascii()}"]))
+    expect plain.exit_code == 0 and plain.stderr == ""
+
+    // An option's name for the label isn't a second label in the export.
+    expect run_command("- --budget 100 --as-folder {title}", input: export_of(["Inbox,{name}"]))
+      == CommandResult { stdout: plain.stdout, stderr: guess_warning(name, title) }
   })
 }
 
