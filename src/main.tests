@@ -298,6 +298,72 @@ test "a lone label is taken as trash or spam, with a warning unless it has that 
   })
 }
 
+table Prefix | text: Str {
+  bare       | ""
+  bare_again | ""
+  gmail      | "[Gmail]/"
+  google     | "[Google Mail]/"
+  backslash  | "\\"
+}
+
+// `title` is the label that the word stands for, if that's trash or spam.
+table Word  | text: Str       | title: Str {
+  trash     | "Trash"         | "Trash"
+  bin       | "Bin"           | "Trash"
+  deleted   | "Deleted Items" | "Trash"
+  spam      | "Spam"          | "Spam"
+  junk      | "Junk"          | "Spam"
+  junk_mail | "Junk E-mail"   | "Spam"
+  bins      | "Bins"          | ""
+}
+
+data Spelled { prefix: Prefix, word: Word, is_loud: Bool }
+
+fn Spelled.key(self) -> Text { "{@prefix.text}{@word.text}".upper_ascii() }
+
+fn Spelled.name(self) -> Text {
+  if @is_loud { @key() } else { "{@prefix.text}{@word.text}" }
+}
+
+test "no two labels are taken for trash or for spam, and no other name is taken silently" (
+  first: Spelled,
+  others: List<Spelled>,
+  new_name: Spelled?,
+) with scenarios {
+  with_tool(() => {
+    exported = [first] + others.first_items(2).list()
+    names = exported.map(each => each.name())
+    write_file("mail", export_of(names.map(name => name[..])))
+    write_file("out", "old")
+    rename = if new_name is some(new) { "--rename '{first.name()}={new.name()}'" } else { "" }
+    run = run_command("mail --budget 100 -o out {rename}")
+
+    renamed =
+      exported.map(each => if each.key() == first.key() { new_name else each } else { each })
+    var distinct = Map<Text, Spelled>()
+    for each in renamed { _ = distinct.get_or_insert(each.key(), each) }
+    binned = distinct.values().filter(each => each.word.title != "")
+    clashing = binned.filter(a => binned.count(b => b.word.title == a.word.title) > 1)
+    for each in clashing { expect run.stderr.contains("\"{each.name()}\"") }
+    if not clashing.is_empty() {
+      expect run.exit_code == 2 and run.stdout == "" and run.stderr.contains("--rename")
+      expect read_file("out") == "old"
+      return
+    }
+
+    warnings = binned
+      .filter(each => each.key() is not "TRASH" | "SPAM")
+      .map(each => guess_warning(each.name(), each.word.title))
+    expect run.exit_code == 0
+      and run.stderr.lines().map(line => "{line}\n").sorted() == warnings.sorted()
+    saved = read_file("out") else panic("no manifest")
+    for at, line in saved.lines() {
+      expect line.contains(`"home":"Trash"`) == (renamed[at].word.title == "Trash")
+      expect line.contains(`"home":"Junk"`) == (renamed[at].word.title == "Spam")
+    }
+  })
+}
+
 test "a line break in an id or a label adds no line to the manifest or the report" with scenarios {
   with_tool(() => {
     write_file("mail", `{"id":"a\nb","size":1,"read":true,"labels":["x\nWork  folder"]}`)

@@ -3,7 +3,7 @@
 import json { Json }
 import printf
 import unicode
-import server/scenarios { read_file, run_command }
+import server/scenarios { CommandResult, read_file, run_command }
 
 // There are few ids and labels, so that duplicates, replies and overlaps are common.
 pub type Id = Int where 0 <= it <= 11
@@ -347,20 +347,29 @@ fn expected_table(box: [Mail], manifest: [Filed], choices: Choices) -> Text {
   unicode.format_table(rows, [:left, :left, :right, :right, :right, :right, :right, :right])
 }
 
-// Returns the renames as arguments, and each new name by its old one's key. Like `usable_pins`, it
-// skips any that the command would refuse, since main.tests has a case for each refusal.
-fn usable_renames(export: [Mail], options: Options) -> (Text, Map<Text, Text>) {
+// Returns each new name by its old one's key. Like `usable_pins`, it skips any option that the
+// command would refuse, since main.tests has a case for each refusal.
+fn usable_renames(export: [Mail], options: Options) -> Map<Text, Text> {
   spellings = labels_in(export)
-  var arguments = "", renames = Map<Text, Text>()
+  var renames = Map<Text, Text>()
   for (position, tag) in options.renames.first_items(min(2, spellings.size)) {
-    old_name = spellings[position % spellings.size]
-    new_name = tag?.title else "Trash"
-    if renames.has(key_of(old_name)) { continue }
-    arguments.add(" --rename '{old_name}={new_name}'")
-    renames[key_of(old_name)] = new_name
+    _ = renames.get_or_insert(key_of(spellings[position % spellings.size]), tag?.title else "Trash")
   }
 
-  (arguments, renames)
+  renames
+}
+
+// Adds the renames that give all the labels for trash one name, and all those for spam another.
+fn without_clashes(export: [Mail], renames: Map<Text, Text>) -> Map<Text, Text> {
+  meanings = meanings_of(export, renames)
+  var mended = copy renames
+  for title in ["Trash", "Spam"] {
+    keys = meanings.keys().filter(name => meanings[name] == title).map(name => key_of(name))
+    if Set.of(keys.map(key => key_of(renames.get(key) else key))).size < 2 { continue }
+    for key in keys { mended[key] = title }
+  }
+
+  mended
 }
 
 // Returns the pins as arguments, and what they choose. A pin spells its label as the export does.
@@ -381,20 +390,34 @@ fn usable_pins(box: [Mail], meanings: Map<Text, Text>, options: Options) -> (Tex
   (arguments, choices)
 }
 
-// Call this inside a scenario that runs main.
+fn run_on(export: [Mail], renames: Map<Text, Text>, arguments: Str) -> CommandResult {
+  rename_arguments = renames.map((key, name) => " --rename '{key}={name}'").join("")
+  run_command(
+    "- -o out {arguments}{rename_arguments}",
+    input: export.map(line => json.encode(line)).join("\n"),
+  )
+}
+
+fn expect_refusal(export: [Mail], renames: Map<Text, Text>, exit_code: Int) {
+  run = run_on(export, renames, "--budget 1GB")
+  expect run.exit_code == exit_code and run.stdout == "" and read_file("out") is none
+}
+
+// Call this inside a scenario that runs main. What's refused is mended as the user would mend it,
+// so that a plan is still compared.
 pub fn check_against_model(samples: [Sample], options: Options) {
   Options { spare, limit, .. } = options
   export = samples.map(sample => to_mail(sample))
-  (rename_arguments, renames) = usable_renames(export, options)
+  drawn_renames = usable_renames(export, options)
+  renames = without_clashes(export, drawn_renames)
+  if renames != drawn_renames { expect_refusal(export, drawn_renames, 2) }
+
   meanings = meanings_of(export, renames)
   lines = export.map(line => Mail { ..line, labels: line.labels.map(name => "{meanings[name]}") })
   box = distinct_mail(lines)
   budget = box.sum(mail => mail.size) + spare
   (pin_arguments, pinned) = usable_pins(box, meanings, options)
-  run = run_command(
-    "- --budget {budget} --keywords {limit} -o out{rename_arguments}{pin_arguments}",
-    input: export.map(line => json.encode(line)).join("\n"),
-  )
+  run = run_on(export, renames, "--budget {budget} --keywords {limit}{pin_arguments}")
   expect run.exit_code == 0
 
   saved = read_file("out") else panic("no manifest")
