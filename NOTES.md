@@ -1,7 +1,6 @@
 # Notes
 
 ## Open questions
-- **Is a label that you made and called Bin or Junk really trash or spam?** We say yes, with no warning, even if the export also has Trash or Spam. So mail labeled Inbox and Bin is filed in Trash, and Bin gets no row in the report. Draft, Archived and Flagged go the same way. `--rename Bin=Bins` avoids it. We could instead warn or refuse when an export has two such names.
 - **Should more names count as trash or spam?** `[Imap]/Trash`, `INBOX/Trash`, Deleted, Bulk and names in other languages are ordinary labels until they're renamed. So their mail can follow its conversation into the inbox, or take live mail into a folder of that name. Knowing more names would also catch more labels that people made.
 - **What does the export look like?** The spec names no format. We read JSON Lines, as README.md describes.
 - **What makes two messages distinct?** We go by the id alone. Lines that share an id are one message, even if their sizes differ. So two messages that a faulty mailer gave one id get one line in the manifest, and a warning only if their size, read state or trash differs. We could instead refuse lines whose sizes differ.
@@ -22,12 +21,15 @@
 5. A conversation shares one home, apart from its drafts, trash and spam.
 6. My server is never asked for more keywords than it offers.
 7. The report never counts a message as found under a label unless the manifest puts it there.
+8. Two labels are never both taken for trash, or both for spam, unless I renamed them to one name.
 
 ## Other rules
 - Ids are compared exactly, so `<a@x>` and `a@x` differ. A blank link is no link.
 - Links join messages through ids that the export lacks, and through trash, spam and drafts.
 - Labels that differ only in case, outer spaces or Unicode form are one label, spelled as it first appears. Case follows Unicode's folding, so Maße and Masse are one label too.
 - Standard labels are known by their common English names, with or without `[Gmail]/` or `\`. So Bin and Deleted Items are Trash, and Junk is Spam.
+- Only names of trash and spam are refused or warned about. Draft, Archived and Flagged are silently Drafts, Archive and Starred.
+- That refusal and that warning name the labels as they are after renames. TRASH counts as just Trash, and `[Gmail]/Trash` doesn't.
 - Trash and spam keep their keywords and their flag in the manifest, though the report counts them as discarded.
 - For a message that has several, Trash wins over Spam, and Spam over Drafts.
 - A tie between homes or between keywords goes to the rarer label, and then to the first by name. A tie between copies goes by id, and then by label.

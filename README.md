@@ -35,7 +35,7 @@ That prints:
 | `-o FILE` | Where to write the manifest. Leave it out to see just the report. |
 | `--as-folder LABEL`, `--as-keyword LABEL` | Choose what a label becomes. |
 | `--drop LABEL` | Spend nothing on a label, such as "All Mail". Its messages are still delivered. Mail with no other folder lives in Archive even if you drop that label. |
-| `--rename OLD=NEW` | Rename a label, or merge it into another. If your trash or spam label isn't in English, name it this way: `--rename Papierkorb=Trash`. If a label of your own is called Bin or Junk, rename it, or its mail is filed as trash or spam. |
+| `--rename OLD=NEW` | Rename a label, or merge it into another. If your trash or spam label isn't in English, name it this way: `--rename Papierkorb=Trash`. |
 
 The options for labels can be repeated. It exits with 1 if the export has a bad line or the budget can't hold each message once, and with 2 for a wrong option or a file that can't be read or written.
 
@@ -45,6 +45,8 @@ It has a JSON object on each line, as in [demo/export.jsonl](demo/export.jsonl).
     {"id":"accept","size":4000,"read":true,"labels":["House","Sent"],"in_reply_to":"quote"}
 
 `id`, `size` (in bytes), `read` and `labels` are required. `in_reply_to` (an id) and `references` (a list of ids) are optional, and other fields are ignored. Lines with the same id are one message, with all their labels. If they disagree, you get a warning: the message takes the largest size, is unread if any line says so, and is trash or spam only if every line says so. A draft in the trash or spam doesn't make a draft of a message that another line keeps.
+
+Trash and spam are known by their common English names, such as Bin, Deleted Items and Junk. If two labels stand for trash after your renames, or two for spam, the run is refused with exit code 2, since one may be your own. Then `--rename Bin=Bins` keeps its mail, and `--rename Bin=Trash` bins it. A single such label is taken as trash or spam, with a warning unless it's called just Trash or Spam.
 
 ## The manifest
 It has a line for each distinct message. Deliver the message to `home` and to each folder in `copies`, with the same read state, flag and keywords in all of them. Folder names are UTF-8, and nest with `/`.

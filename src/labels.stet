@@ -35,9 +35,12 @@ pub fn standard_label(name: Str) -> Label? {
   }
 }
 
+// A name in the export, after any rename, and the label that it stands for.
+data Spelling { name: Text, label: Label }
+
 // Gives all the spellings of a label, such as "Work" and "work ", the one that was seen first.
 pub type Spellings {
-  by_key: Map<Text, Label> = Map(),
+  by_key: Map<Text, Spelling> = Map(),
   renames: Map<Text, Text>,
   seen: Set<Text> = Set(),
 }
@@ -53,10 +56,16 @@ pub fn Spellings.resolve(edit self, old_name: Str) -> Label {
   old_key = unicode.name_key(old_name)
   name: Str = @renames.get(old_key) else old_name
   @seen.add(old_key)
-  @by_key.get_or_insert_by(
-    unicode.name_key(name),
-    () => standard_label(name) else :custom(unicode.trim(name)),
-  )
+  @by_key.get_or_insert_by(unicode.name_key(name), () => first_spelling(unicode.trim(name))).label
+}
+
+fn first_spelling(name: Str) -> Spelling {
+  Spelling { name, label: standard_label(name) else :custom(name) }
+}
+
+// Returns the different names that have stood for a label so far, after renames.
+pub fn Spellings.names_of(self, label: Label) -> List<Text> {
+  @by_key.values().filter(each => each.label == label).map(each => "{each.name}")
 }
 
 pub fn Spellings.has_seen(self, name: Str) -> Bool { @seen.has(unicode.name_key(name)) }

@@ -107,12 +107,41 @@ fn read_export(options: Options, edit spellings: Spellings) -> List<Message> {
     if not spellings.has_seen(old_name) { fail unknown_label(old_name) }
   }
 
+  refuse_rival_bins(spellings)
+  warn_of_guessed_bins(spellings)
   for id in messages.conflicting_ids(listed) {
     Log.line("refolder: warning: merged lines for {id} that differ in size, read state or trash")
   }
 
   listed
 }
+
+// A mailbox has one trash and one spam, so a second label for either may be the user's own.
+fn refuse_rival_bins(spellings: Spellings) {
+  var rivals = List<Text>()
+  for bin in [Label.trash, :spam] {
+    names = spellings.names_of(bin)
+    if names.size > 1 {
+      rivals.push("for {bin.title().lower_ascii()} ({quoted_list(names)})")
+    }
+  }
+
+  if rivals.is_empty() { return }
+  advice = "use --rename to give them one name, or to keep your own apart"
+  fail UsageError { reason: "several labels stand {rivals.join(" and ")}: {advice}" }
+}
+
+fn warn_of_guessed_bins(spellings: Spellings) {
+  for bin in [Label.trash, :spam] {
+    for name in spellings.names_of(bin) {
+      if unicode.name_key(name) == unicode.name_key(bin.title()) { continue }
+      warning = "read the label \"{name}\" as {bin.title()}; if it's your own, use --rename"
+      Log.line("refolder: warning: {system.unquoted_line(warning)}")
+    }
+  }
+}
+
+fn quoted_list(names: [Text]) -> Text { names.map(name => "\"{name}\"").join(", ") }
 
 fn pinned_roles(options: Options, used: Set<Label>, edit spellings: Spellings) -> Roles {
   var pins = Roles {}
