@@ -35,6 +35,11 @@ pub fn clash_refusal(clashes: Str) -> CommandResult {
   )
 }
 
+pub fn size_refusal(ids: [Text]) -> CommandResult {
+  quoted = ids.map(id => "\"{id}\"").join(", ")
+  refusal(1, "lines with one id differ in size, so give each message its own id: {quoted}")
+}
+
 pub fn guess_warning(name: Str, title: Str) -> Text {
   "refolder: warning: read the label \"{name}\" as {title}; if it's your own, use --rename\n"
 }

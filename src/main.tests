@@ -4,7 +4,7 @@ import server/scenarios {
   CommandResult, check_all_or_nothing, check_concurrent, read_file, run_command, write_file,
 }
 
-import ./helpers { clash_refusal, guess_warning, refusal }
+import ./helpers { clash_refusal, guess_warning, refusal, size_refusal }
 import ./model { Sample, check_against_model }
 
 const mail = [
@@ -73,6 +73,22 @@ test "lines that disagree about a message get a warning" with scenarios {
       stdout: run_command("mail --budget 1kB").stdout,
       stderr: "refolder: warning: merged lines for a that differ in size, read state or trash\n",
     }
+  })
+}
+
+test "lines with one id and different sizes are refused, even in trash or drafts" with scenarios {
+  with_tool(() => {
+    write_file(
+      "mail",
+      [
+        `{"id":"first@x","size":10,"read":true,"labels":["Inbox"]}`,
+        `{"id":"second@x","size":5,"read":true,"labels":["Drafts","Trash"]}`,
+        `{"id":"first@x","size":20,"read":true,"labels":["Work"]}`,
+        `{"id":"second@x","size":6,"read":true,"labels":["Sent"]}`,
+      ].join("\n"),
+    )
+    expect run_command("mail --budget 100 -o out") == size_refusal(["first@x", "second@x"])
+    expect read_file("out") is none
   })
 }
 
