@@ -149,7 +149,7 @@ fn distinct_mail(lines: [Mail]) -> List<Mail> {
     kept = same.filter(line => not line.is_binned())
     Mail {
       id,
-      size: same.map(line => line.size).max() else panic("the id came from a line"),
+      size: same[0].size,
       read: same.all(line => line.read),
       labels: labels.filter(
         label => label is not "Trash" | "Spam" | "Drafts"
@@ -398,19 +398,40 @@ fn run_on(export: [Mail], renames: Map<Text, Text>, arguments: Str) -> CommandRe
   )
 }
 
-fn expect_refusal(export: [Mail], renames: Map<Text, Text>, exit_code: Int) {
+// Returns the refusal's message.
+fn expect_refusal(export: [Mail], renames: Map<Text, Text>, exit_code: Int) -> Text {
   run = run_on(export, renames, "--budget 1GB")
   expect run.exit_code == exit_code and run.stdout == "" and read_file("out") is none
+  run.stderr
+}
+
+// Expects a refusal that names just the ids with several sizes, and gives each id its largest.
+fn with_one_size_each(drawn: [Mail], renames: Map<Text, Text>) -> List<Mail> {
+  mended = drawn.map(line => {
+    sizes = drawn.filter(other => other.id == line.id).map(other => other.size)
+    Mail { ..line, size: sizes.max() else panic("the line has its own id") }
+  })
+
+  if mended != drawn {
+    message = expect_refusal(drawn, renames, 1)
+    for line in drawn {
+      expect message.contains("\"{line.id}\"")
+        == drawn.any(other => other.id == line.id and other.size != line.size)
+    }
+  }
+
+  mended
 }
 
 // Call this inside a scenario that runs main. What's refused is mended as the user would mend it,
 // so that a plan is still compared.
 pub fn check_against_model(samples: [Sample], options: Options) {
   Options { spare, limit, .. } = options
-  export = samples.map(sample => to_mail(sample))
-  drawn_renames = usable_renames(export, options)
-  renames = without_clashes(export, drawn_renames)
-  if renames != drawn_renames { expect_refusal(export, drawn_renames, 2) }
+  drawn = samples.map(sample => to_mail(sample))
+  drawn_renames = usable_renames(drawn, options)
+  renames = without_clashes(drawn, drawn_renames)
+  export = with_one_size_each(drawn, renames)
+  if renames != drawn_renames { _ = expect_refusal(export, drawn_renames, 2) }
 
   meanings = meanings_of(export, renames)
   lines = export.map(line => Mail { ..line, labels: line.labels.map(name => "{meanings[name]}") })

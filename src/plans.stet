@@ -57,6 +57,15 @@ pub fn make(listed: [Message], server: Server, pins: Roles = Roles {}) -> Plan {
     every delivery in result.deliveries { messages.comes_from(delivery.message, listed) }
   }
 
+  // Lines of different sizes are never planned as one message.
+  claim if succeeds {
+    every delivery in result.deliveries {
+      every line in listed {
+        if line.id == delivery.message.id { line.size == delivery.message.size }
+      }
+    }
+  }
+
   // Drafts holds just the messages that the old mailbox showed there.
   claim if succeeds {
     every delivery in result.deliveries {
