@@ -3,8 +3,7 @@
 ## Open questions
 - **Should more names count as trash or spam?** `[Imap]/Trash`, `INBOX/Trash`, Deleted, Bulk and names in other languages are ordinary labels until they're renamed. So their mail can follow its conversation into the inbox, or take live mail into a folder of that name. Knowing more names would also catch more labels that people made.
 - **What does the export look like?** The spec names no format. We read JSON Lines, as README.md describes.
-- **What makes two messages distinct?** We go by the id alone. Lines that share an id are one message, even if their sizes differ. So two messages that a faulty mailer gave one id get one line in the manifest, and a warning only if their size, read state or trash differs. We could instead refuse lines whose sizes differ.
-- **What if those lines disagree?** We take the side that loses least: unread over read, the larger size, and kept over trash or spam.
+- **What if those lines disagree?** We take the side that loses least: unread over read, and kept over trash or spam.
 - **What if one line is a draft, and another has the same message as sent?** Unless that draft is in trash or spam, the message lives in Drafts, and that alone gives no warning. An export may list a real draft once for each of its labels, so a line without Drafts proves nothing. We could instead let Sent win.
 - **What if the budget can't hold each message once?** We refuse, say how much is needed and write nothing, since that plan couldn't be delivered.
 - **Which comes first, a conversation or a label?** The conversation does. A message follows it even out of its own label's folder, and gets a copy there if there's room.
@@ -22,6 +21,7 @@
 6. My server is never asked for more keywords than it offers.
 7. The report never counts a message as found under a label unless the manifest puts it there.
 8. Two labels are never both taken for trash, or both for spam, unless I renamed them to one name.
+9. Lines of different sizes are never planned as one message.
 
 ## Other rules
 - Ids are compared exactly, so `<a@x>` and `a@x` differ. A blank link is no link.

@@ -37,14 +37,14 @@ That prints:
 | `--drop LABEL` | Spend nothing on a label, such as "All Mail". Its messages are still delivered. Mail with no other folder lives in Archive even if you drop that label. |
 | `--rename OLD=NEW` | Rename a label, or merge it into another. If your trash or spam label isn't in English, name it this way: `--rename Papierkorb=Trash`. |
 
-The options for labels can be repeated. It exits with 1 if the export has a bad line or the budget can't hold each message once, and with 2 for a wrong option or a file that can't be read or written.
+The options for labels can be repeated. It exits with 1 if the export has a bad line or an id with two sizes, or the budget can't hold each message once, and with 2 for a wrong option or a file that can't be read or written.
 
 ## The export
 It has a JSON object on each line, as in [demo/export.jsonl](demo/export.jsonl). `-` reads it from standard input.
 
     {"id":"accept","size":4000,"read":true,"labels":["House","Sent"],"in_reply_to":"quote"}
 
-`id`, `size` (in bytes), `read` and `labels` are required. `in_reply_to` (an id) and `references` (a list of ids) are optional, and other fields are ignored. Lines with the same id are one message, with all their labels. If they disagree, you get a warning: the message takes the largest size, is unread if any line says so, and is trash or spam only if every line says so. A draft in the trash or spam doesn't make a draft of a message that another line keeps.
+`id`, `size` (in bytes), `read` and `labels` are required. `in_reply_to` (an id) and `references` (a list of ids) are optional, and other fields are ignored. Lines with the same id and size are one message, with all their labels. If their read state or trash differs, you get a warning: the message is unread if any line says so, and is trash or spam only if every line says so. A draft in the trash or spam doesn't make a draft of a message that another line keeps. If an id's lines differ in size, even in trash, spam or drafts, the run is refused and names every such id, so that you can give the messages ids of their own.
 
 Trash and spam are known by their common English names, such as Bin, Deleted Items and Junk. If two labels stand for trash after your renames, or two for spam, the run is refused with exit code 2, since one may be your own. Then `--rename Bin=Bins` keeps its mail, and `--rename Bin=Trash` bins it. A single such label is taken as trash or spam, with a warning unless it's called just Trash or Spam.
 
@@ -65,7 +65,8 @@ The proofs start from the export's lines, once each has been decoded and its lab
 
 **Messages**
 - No line is skipped unless it's blank. Each id is planned exactly once, with one main home, and no other id is.
-- A message is read exactly when all its lines say so. It has their largest size, and just their labels and reply links. If one of its lines is outside trash and spam, it loses those two labels, and Drafts too unless such a line has it.
+- Lines of different sizes are never planned as one message. The ids that are found for the refusal are exactly those whose lines differ in size.
+- A message is read exactly when all its lines say so. It has the size that they all give, and just their labels and reply links. If one of its lines is outside trash and spam, it loses those two labels, and Drafts too unless such a line has it.
 
 **Homes and copies**
 - A message lives in trash or spam exactly when all its own lines have one of those labels. It lives in Drafts exactly when one of its lines is a draft that's not in trash or spam.

@@ -51,6 +51,7 @@ Options is cli.Cli {
 }
 
 type UsageError { reason: Text }
+type ReusedIds { ids: List<Text> }
 
 fn parse_budget(text: Str) -> Size {
   bytes = settings.SizeBase.decimal.parse_size(text)
@@ -103,6 +104,9 @@ fn refuse_to_overwrite(path: Path, source: io.Stat?) {
 
 fn read_export(options: Options, edit spellings: Spellings) -> List<Message> {
   listed = export.parse(export_bytes(options), edit spellings)
+  reused = messages.reused_ids(listed)
+  if not reused.is_empty() { fail ReusedIds { ids: reused } }
+
   for (old_name, _) in options.rename {
     if not spellings.has_seen(old_name) { fail unknown_label(old_name) }
   }
@@ -110,7 +114,7 @@ fn read_export(options: Options, edit spellings: Spellings) -> List<Message> {
   refuse_rival_bins(spellings)
   warn_of_guessed_bins(spellings)
   for id in messages.conflicting_ids(listed) {
-    Log.line("refolder: warning: merged lines for {id} that differ in size, read state or trash")
+    Log.line("refolder: warning: merged lines for {id} that differ in read state or trash")
   }
 
   listed
@@ -193,6 +197,10 @@ fn main() -> u8 {
   run(options) catch e {
     return match e {
       export.InvalidLine(line) => report_error(1, "line {line.number}: {line.reason}")
+      ReusedIds(reused) => report_error(
+        1,
+        "lines with one id differ in size, so give each message its own id: {quoted_list(reused.ids)}",
+      )
       copies.BudgetTooSmall(short) => report_error(
         1,
         "the budget is too small: the mail needs {short.needed} bytes before any copies",

@@ -67,11 +67,11 @@ test "lines that disagree about a message get a warning" with scenarios {
   with_tool(() => {
     run = run_command(
       "- --budget 1kB",
-      input: mail + "\n" + `{"id":"a","size":99,"read":true,"labels":[]}`,
+      input: mail + "\n" + `{"id":"a","size":100,"read":false,"labels":[]}`,
     )
     expect run == CommandResult {
       stdout: run_command("mail --budget 1kB").stdout,
-      stderr: "refolder: warning: merged lines for a that differ in size, read state or trash\n",
+      stderr: "refolder: warning: merged lines for a that differ in read state or trash\n",
     }
   })
 }
@@ -89,6 +89,16 @@ test "lines with one id and different sizes are refused, even in trash or drafts
     )
     expect run_command("mail --budget 100 -o out") == size_refusal(["first@x", "second@x"])
     expect read_file("out") is none
+  })
+}
+
+test "the refusal names every such id, however many and however long" with scenarios {
+  with_tool(() => {
+    ids = List.filled_by(20, at => "{at}{"x".repeat(1500)}")
+    lines = ids.flat_map(
+      id => [1, 2].map(size => "\{\"id\":\"{id}\",\"size\":{size},\"read\":true,\"labels\":[]}")
+    )
+    expect run_command("- --budget 1kB", input: lines.join("\n")) == size_refusal(ids)
   })
 }
 

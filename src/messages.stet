@@ -66,13 +66,48 @@ pub fn label_sizes(messages: [Message]) -> LabelSizes {
   sizes
 }
 
+pub spec fn has_one_size_per_id(listed: [Message]) -> Bool {
+  every a in listed {
+    every b in listed {
+      if a.id == b.id { a.size == b.size }
+    }
+  }
+}
+
+pub spec fn has_two_sizes(id: Text, listed: [Message]) -> Bool {
+  any a in listed {
+    any b in listed { a.id == id and b.id == id and a.size != b.size }
+  }
+}
+
+// Returns the ids whose listings differ in size, and so can't all be the same message.
+pub fn reused_ids(listed: [Message]) -> List<Text> {
+  claim result.is_empty() == has_one_size_per_id(listed)
+  claim every id: Text { result.has(id) == has_two_sizes(id, listed) }
+
+  var first_size = Map<Text, Size>(), reused = Set<Text>()
+  for at, listing in listed {
+    invariant every id, size in first_size {
+      any line in listed { line.id == id and line.size == size }
+    }
+
+    invariant every id in reused { has_two_sizes(id, listed) }
+    invariant every done in listed[..at] {
+      reused.has(done.id) or first_size.get(done.id) == done.size
+    }
+
+    if first_size.get_or_insert(listing.id, listing.size) != listing.size { reused.add(listing.id) }
+  }
+
+  reused.keys()
+}
+
 // Takes in another listing of the same message. Where the two disagree, the side that loses least
-// wins: unread mail still gets noticed, either listing fits, and deleting a duplicate doesn't
-// delete the original. A deleted draft doesn't make a draft of the message that was kept.
+// wins: unread mail still gets noticed, and deleting a duplicate doesn't delete the original. A
+// deleted draft doesn't make a draft of the message that was kept.
 fn Message.absorb(edit self, other: Message) {
-  claim @id == old @id
+  claim @id == old @id and @size == old @size
   claim @is_read == (old @is_read and other.is_read)
-  claim @size == max(old @size, other.size)
   claim @is_in_bin() == ((old self).is_in_bin() and other.is_in_bin())
   claim if (old self).has_each_label_once() { @has_each_label_once() }
   claim @links == old @links + other.links
@@ -88,7 +123,6 @@ fn Message.absorb(edit self, other: Message) {
 
   is_kept = not @is_discarded() or not other.is_discarded()
   is_draft = @fixed_home() == :drafts or other.fixed_home() == :drafts
-  @size = max(@size, other.size)
   @is_read = @is_read and other.is_read
   @links.extend(other.links)
   for label in other.labels { @labels.push_unique(label) }
@@ -100,7 +134,7 @@ fn Message.absorb(edit self, other: Message) {
 // Whether a message keeps all that one of its lines says, apart from what `absorb` settles.
 pub spec fn stands_for(message: Message, listing: Message) -> Bool {
   message.id == listing.id
-    and message.size >= listing.size
+    and message.size == listing.size
     and (listing.is_read or not message.is_read)
     and (listing.is_in_bin() or not message.is_in_bin())
     and (every link in listing.links { message.links.has(link) })
@@ -130,6 +164,7 @@ pub spec fn comes_from(message: Message, listed: [Message]) -> Bool {
 // Returns one message for each id, in the order that the ids first appear.
 pub fn merge_duplicates(listed: [Message]) -> List<Message> {
   proved require every listing in listed { listing.has_each_label_once() }
+  proved require has_one_size_per_id(listed)
   claim every message in result { message.has_each_label_once() }
   claim every i in 0..result.size {
     every j in 0..i { result[i].id != result[j].id }
@@ -162,9 +197,9 @@ pub fn merge_duplicates(listed: [Message]) -> List<Message> {
 
 // Returns the ids whose listings disagree on something that `merge_duplicates` has to choose.
 pub fn conflicting_ids(listed: [Message]) -> List<Text> {
-  var first_seen = Map<Text, (Size, Bool, Bool)>(), conflicting = Set<Text>()
+  var first_seen = Map<Text, (Bool, Bool)>(), conflicting = Set<Text>()
   for listing in listed {
-    facts = (listing.size, listing.is_read, listing.is_discarded())
+    facts = (listing.is_read, listing.is_discarded())
     if first_seen.get_or_insert(listing.id, facts) != facts { conflicting.add(listing.id) }
   }
 

@@ -9,7 +9,6 @@ test "listings of one id become one message with all their labels and links" {
 test "listings that disagree are reported, and merge the safe way in either order" {
   safe = mail("a", "Work", size: 10, is_read: false)
   other = each(
-    mail("a", "Work", size: 9, is_read: false),
     mail("a", "Work", is_read: true),
     mail("a", "Trash", is_read: false),
     mail("a", "Work Spam", is_read: false),
@@ -18,6 +17,12 @@ test "listings that disagree are reported, and merge the safe way in either orde
   listed = each([safe, other, other], [other, safe, other])
   expect merge_duplicates(listed) == [safe]
   expect conflicting_ids(listed) == ["a"]
+}
+
+test "listings that differ in size give their id once, in either order" {
+  (large, small) = (mail("a", "Work", size: 10), mail("a", "Work", size: 9))
+  expect reused_ids(each([large, small, small], [small, large, small])) == ["a"]
+  expect reused_ids([large, mail("b", "Work", size: 9), large]).is_empty()
 }
 
 test "a message that every listing discards stays discarded" {

@@ -42,6 +42,7 @@ pub data Server { budget: Size, keyword_limit: Size }
 pub fn make(listed: [Message], server: Server, pins: Roles = Roles {}) -> Plan {
   proved require pins.keywords.size <= server.keyword_limit
   proved require every listing in listed { listing.has_each_label_once() }
+  proved require messages.has_one_size_per_id(listed)
 
   // It's refused only if the budget can't hold each message once.
   claim fails == (messages.merge_duplicates(listed).sum(message => message.size) > server.budget)
