@@ -324,6 +324,39 @@ test "a lone label is taken as trash or spam, with a warning unless it has that 
   })
 }
 
+const imap_report = """
+  Mail      5 messages in 3 conversations
+  Split     1 conversation, by drafts, trash or spam
+  Keywords  0 of 5
+  Space     50 B of 50 B, with 0 B for 0 copies
+
+  Label        Becomes             Complete  Found  Missing  Copies  Guests  Discarded
+  [Imap]/Sent  folder [Imap]/Sent      100%      1        0       0       0          0
+  Inbox        folder INBOX            100%      1        0       0       0          0
+  Spam         folder Junk             100%      1        0       0       0          0
+  Trash        folder Trash            100%      2        0       0       0          0
+
+  """
+
+test "mail in [Imap]/Trash doesn't follow a reply into the inbox" with scenarios {
+  with_tool(() => {
+    write_file(
+      "mail",
+      [
+        `{"id":"a","size":10,"read":true,"labels":["[Imap]/Trash"]}`,
+        `{"id":"b","size":10,"read":true,"labels":["[Imap]/Trash"],"in_reply_to":"a"}`,
+        `{"id":"c","size":10,"read":true,"labels":["Inbox"],"in_reply_to":"b"}`,
+        `{"id":"d","size":10,"read":true,"labels":["INBOX.Junk"]}`,
+        `{"id":"e","size":10,"read":true,"labels":["[Imap]/Sent"]}`,
+      ].join("\n"),
+    )
+    expect run_command("mail --budget 50") == CommandResult {
+      stdout: imap_report,
+      stderr: guess_warning("[Imap]/Trash", "Trash") + guess_warning("INBOX.Junk", "Spam"),
+    }
+  })
+}
+
 table Prefix | text: Str {
   bare       | ""
   bare_again | ""
