@@ -77,8 +77,9 @@ test "a standard label is known by each service's name for it" {
   expect standard_label(each("Trash talk", "Work/Trash", "")) is none
 }
 
-test "every English name is known, with or without a service's prefix" {
+test "every English name is known after a service's prefix, but only trash and spam after IMAP's" {
   prefix = each("", "[Gmail]/", "[Google Mail]/", "\\")
+  parent = each("[Imap]/", "[IMAP]/", "INBOX/", "inbox/", "INBOX.", "Inbox.")
   for (label, names) in [
     (Label.inbox, "Inbox"),
     (Label.sent, "Sent,Sent Mail,Sent Items,Sent Messages"),
@@ -88,7 +89,13 @@ test "every English name is known, with or without a service's prefix" {
     (Label.spam, "Spam,Junk,Junk Email,Junk E-mail,Junk Mail"),
     (Label.starred, "Starred,Flagged"),
   ] {
-    for name in names.split(',') { expect standard_label("{prefix}{name}") == label }
+    for name in names.split(',') {
+      expect standard_label("{prefix}{name}") == label
+      expect standard_label("{parent}{name}") == if label is :trash | :spam { label } else { none }
+      for other in ["{parent}{name}/Old", "{parent}Work/{name}", "{parent}{parent}{name}"] {
+        expect standard_label(other) is none
+      }
+    }
   }
 }
 

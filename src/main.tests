@@ -363,6 +363,9 @@ table Prefix | text: Str {
   gmail      | "[Gmail]/"
   google     | "[Google Mail]/"
   backslash  | "\\"
+  imap       | "[Imap]/"
+  nested     | "Inbox/"
+  dotted     | "inbox."
 }
 
 // `title` is the label that the word stands for, if that's trash or spam.

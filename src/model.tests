@@ -22,6 +22,7 @@ pub table Tag | title: Str {
   dotted      | "x.y"
   underscored | "x_y"
   in_trash    | "Trash/Keep"
+  imap_sent   | "INBOX/Sent"
   like_junk   | "Jünk"
 }
 
@@ -37,6 +38,8 @@ pub table Shelf | titles: Str {
   spam          | "Spam"
   deleted_draft | "Drafts Trash"
   deleted_spam  | "Junk [Gmail]/Bin"
+  imap_trash    | "[Imap]/Trash"
+  imap_spam     | "INBOX.Spam"
   spam_draft    | "Spam Drafts Starred"
 }
 
@@ -115,6 +118,7 @@ fn Choices.keyword_of(self, label: Text) -> Text? {
   match label {
     "Jünk" => "Junk_2"
     "Trash/Keep" => "Trash_Keep"
+    "INBOX/Sent" => "INBOX_Sent"
     "x.y" => if @keywords.has("x_y") { "x_y_2" } else { "x_y" }
     else => label
   }
@@ -129,8 +133,8 @@ fn meanings_of(lines: [Mail], renames: Map<Text, Text>) -> Map<Text, Text> {
     name = renames.get(key_of(spelling)) else spelling
     meanings[spelling] = match name {
       "\\INBOX" => "Inbox"
-      "[Gmail]/Bin" => "Trash"
-      "Junk" => "Spam"
+      "[Gmail]/Bin" | "[Imap]/Trash" => "Trash"
+      "Junk" | "INBOX.Spam" => "Spam"
       else => first_spelling.get_or_insert(key_of(name), name.trim())
     }
   }
