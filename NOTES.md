@@ -1,7 +1,6 @@
 # Notes
 
 ## Open questions
-- **Should more names count as trash or spam?** `[Imap]/Trash`, `INBOX/Trash`, Deleted, Bulk and names in other languages are ordinary labels until they're renamed. So their mail can follow its conversation into the inbox, or take live mail into a folder of that name. Knowing more names would also catch more labels that people made.
 - **What does the export look like?** The spec names no format. We read JSON Lines, as README.md describes.
 - **What if those lines disagree?** We take the side that loses least: unread over read, and kept over trash or spam.
 - **What if one line is a draft, and another has the same message as sent?** Unless that draft is in trash or spam, the message lives in Drafts, and that alone gives no warning. An export may list a real draft once for each of its labels, so a line without Drafts proves nothing. We could instead let Sent win.
@@ -28,6 +27,7 @@
 - Links join messages through ids that the export lacks, and through trash, spam and drafts.
 - Labels that differ only in case, outer spaces or Unicode form are one label, spelled as it first appears. Case follows Unicode's folding, so Maße and Masse are one label too.
 - Standard labels are known by their common English names, with or without `[Gmail]/` or `\`. So Bin and Deleted Items are Trash, and Junk is Spam.
+- After `[Imap]/`, `INBOX/` or `INBOX.`, a name of trash or spam has to come at once and end the label. So `INBOX/[Gmail]/Trash` and `INBOX/Trash/Old` are ordinary.
 - Only names of trash and spam are refused or warned about. Draft, Archived and Flagged are silently Drafts, Archive and Starred.
 - That refusal and that warning name the labels as they are after renames. TRASH counts as just Trash, and `[Gmail]/Trash` doesn't.
 - Trash and spam keep their keywords and their flag in the manifest, though the report counts them as discarded.

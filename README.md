@@ -46,7 +46,7 @@ It has a JSON object on each line, as in [demo/export.jsonl](demo/export.jsonl).
 
 `id`, `size` (in bytes), `read` and `labels` are required. `in_reply_to` (an id) and `references` (a list of ids) are optional, and other fields are ignored. Lines with the same id and size are one message, with all their labels. If their read state or trash differs, you get a warning: the message is unread if any line says so, and is trash or spam only if every line says so. A draft in the trash or spam doesn't make a draft of a message that another line keeps. If an id's lines differ in size, even in trash, spam or drafts, the run is refused and names every such id, so that you can give the messages ids of their own.
 
-Trash and spam are known by their common English names, such as Bin, Deleted Items and Junk. If two labels stand for trash after your renames, or two for spam, the run is refused with exit code 2, since one may be your own. Then `--rename Bin=Bins` keeps its mail, and `--rename Bin=Trash` bins it. A single such label is taken as trash or spam, with a warning unless it's called just Trash or Spam.
+Trash and spam are known by their common English names, such as Bin, Deleted Items and Junk, even after `[Gmail]/`, `[Imap]/`, `INBOX/` or `INBOX.`. If two labels stand for trash after your renames, or two for spam, the run is refused with exit code 2, since one may be your own. Then `--rename Bin=Bins` keeps its mail, and `--rename Bin=Trash` bins it. A single such label is taken as trash or spam, with a warning unless it's called just Trash or Spam.
 
 ## The manifest
 It has a line for each distinct message. Deliver the message to `home` and to each folder in `copies`, with the same read state, flag and keywords in all of them. Folder names are UTF-8, and nest with `/`.

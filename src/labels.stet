@@ -20,10 +20,26 @@ pub fn Label.title(self) -> Str {
 
 pub fn Label.is_trash_or_spam(self) -> Bool { self is :trash | :spam }
 
+// After one of these, only trash and spam are known. Any other name there is the user's own.
+const imap_prefixes: List<Text> = ["[imap]/", "inbox/", "inbox."]
+
 // Returns the standard label that mail services know by this name, if there is one.
 pub fn standard_label(name: Str) -> Label? {
   key = unicode.name_key(name)
-  match key.trim_prefix("[gmail]/").trim_prefix("[google mail]/").trim_prefix("\\") {
+  for prefix in imap_prefixes {
+    rest = key.strip_prefix(prefix) else continue
+    return if english_label(rest) is some(label) and label.is_trash_or_spam() {
+      label
+    } else {
+      none
+    }
+  }
+
+  english_label(key.trim_prefix("[gmail]/").trim_prefix("[google mail]/").trim_prefix("\\"))
+}
+
+fn english_label(key: Str) -> Label? {
+  match key {
     "inbox" => :inbox
     "sent" | "sent mail" | "sent items" | "sent messages" => :sent
     "drafts" | "draft" => :drafts
