@@ -221,6 +221,30 @@ test "the report shows what a tight server loses, and the budget that would mend
   })
 }
 
+const one_byte_short_report = """
+  Mail      6 messages in 6 conversations
+  Split     0 conversations, by drafts, trash or spam
+  Keywords  1 of 5
+  Space     70 B of 79 B, with 10 B for 1 copy
+
+  Label    Becomes         Complete  Found  Missing  Copies  Guests  Discarded
+  A        keyword A           100%      3        0       0       0          0
+  Archive  folder Archive         -      0        0       0       2          0
+  B        folder B            100%      3        0       1       0          0
+  Inbox    folder INBOX        100%      2        0       0       0          0
+
+  """
+
+test "a budget that's one byte short costs one folder, and not all of them" with scenarios {
+  with_tool(() => {
+    write_file("mail", export_of(["A", "A", "A,Inbox", "B", "B", "B,Inbox"]))
+    expect run_command("mail --budget {each(70, 79)}").stdout.contains("Keywords  1 of 5")
+    expect run_command("mail --budget 79") == CommandResult { stdout: one_byte_short_report }
+    expect run_command("mail --budget 80").stdout.contains("Keywords  0 of 5")
+    expect run_command("mail --budget 69").stdout.contains("Keywords  2 of 5")
+  })
+}
+
 test "an empty export gives an empty manifest" with scenarios {
   with_tool(() => {
     expect run_command("- --budget 0 -o out").stdout.starts_with("Mail      0 messages")
