@@ -215,14 +215,12 @@ fn worth_of(box: [Mail], choices: Choices, label: Text, keeps_folders: Bool) -> 
   )
 }
 
-fn with_more_keywords(
-  box: [Mail],
-  take choices: Choices,
-  limit: Int,
-  keeps_folders: Bool,
-) -> Choices {
+// Given the spare bytes, it gives up folders, but only until every copy fits.
+fn with_more_keywords(box: [Mail], take choices: Choices, limit: Int, spare: Int?) -> Choices {
+  keeps_folders = spare is none
   open = labels_in(box).filter(label => not standard.has(label) and not choices.pinned.has(label))
   while choices.keywords.size < limit {
+    if spare is some(bytes) and bytes_of_every_copy(box, choices) <= bytes { break }
     (loss, _, best) = open
         .map(
           label => (
@@ -245,9 +243,7 @@ fn bytes_of_every_copy(box: [Mail], choices: Choices) -> Int {
 }
 
 fn expected_choices(box: [Mail], pinned: Choices, spare: Int, limit: Int) -> Choices {
-  choices = with_more_keywords(box, pinned, limit, true)
-  if bytes_of_every_copy(box, choices) <= spare { return choices }
-  with_more_keywords(box, choices, limit, false)
+  with_more_keywords(box, with_more_keywords(box, pinned, limit, none), limit, spare)
 }
 
 fn expected_manifest(box: [Mail], choices: Choices, spare: Int) -> List<Filed> {

@@ -8,3 +8,31 @@ test "a folder gives way to a spare keyword only when copies don't fit" {
   tight = make(listed, Server { budget: 39, keyword_limit: 1 })
   expect tight.roles.keywords.keys() == label_list("Work") and not tight.usage.is_short()
 }
+
+type Topic = a | b | c | d | inbox | sent | drafts | trash
+type Small = Int where 0 <= it <= 5
+data Drawn { size: Small, topics: List<Topic>, thread: Small? }
+
+test "at every budget, leftover keywords go in one order, and just until the copies fit" (
+  drawn: List<Drawn>,
+) {
+  // Each label also has mail of its own, so that it stays a folder while there's room.
+  var listed = List.filled_by(12, at => mail("own {at}", Topic.all[at % 4].name, size: 1))
+  for at, each in drawn.first_items(8) {
+    names = Set.of(each.topics.first_items(3).map(topic => "{topic.name}")).keys().join(" ")
+    links = if each.thread is some(thread) { "thread{thread}" } else { "" }
+    listed.push(mail("{at}", names, links, size: each.size))
+  }
+
+  roomy = make(listed, Server { budget: 999, keyword_limit: 4 })
+  order = make(listed, Server { budget: roomy.usage.home_bytes, keyword_limit: 4 }).roles.keywords
+  for budget in roomy.usage.home_bytes..=roomy.usage.total_bytes {
+    plan = make(listed, Server { budget, keyword_limit: 4 })
+    spent = plan.roles.keywords.size
+    expect plan.roles.keywords.keys() == order.keys()[..spent]
+    if plan.usage.is_short() { expect spent == order.size }
+    if spent > roomy.roles.keywords.size {
+      expect make(listed, Server { budget, keyword_limit: spent - 1 }).usage.is_short()
+    }
+  }
+}
