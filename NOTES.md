@@ -6,7 +6,6 @@
 - **What if one line is a draft, and another has the same message as sent?** Unless that draft is in trash or spam, the message lives in Drafts, and that alone gives no warning. An export may list a real draft once for each of its labels, so a line without Drafts proves nothing. We could instead let Sent win.
 - **What if the budget can't hold each message once?** We refuse, say how much is needed and write nothing, since that plan couldn't be delivered.
 - **Which comes first, a conversation or a label?** The conversation does. A message follows it even out of its own label's folder, and gets a copy there if there's room.
-- **How many folders may a tight budget turn into keywords?** As many as there are keywords left, even once the copies fit. A budget that's one byte short can turn five folders into keywords, and send their mail to Archive, where one would have done. `--as-folder` prevents it. We could instead stop as soon as the copies fit.
 - **Where does mail with no folder go if Archive is dropped or made a keyword?** Still to the folder Archive, since every message needs a home. The label then wins no conversation and gets no copies. Its row in the report says what the label became, and still counts the mail that lives there. We could instead refuse those two options for Archive.
 - **Should an empty export be refused?** It gives an empty manifest and exit code 0. So a pipe whose writer failed replaces an earlier manifest with an empty or a short one, and only the report's count shows it.
 - **How closely should folders follow the server's rules?** A label is named by itself, and a folder's name is never cut. So `work/Tax` isn't put under `Work`, `Inbox/Tax` isn't respelled to `INBOX/Tax`, and if `a.b` has to become `a_b_2`, then `a.b/c` lands under the other label's `a_b`. A server may refuse a very long name.
@@ -33,7 +32,7 @@
 - Trash and spam keep their keywords and their flag in the manifest, though the report counts them as discarded.
 - For a message that has several, Trash wins over Spam, and Spam over Drafts.
 - A tie between homes or between keywords goes to the rarer label, and then to the first by name. A tie between copies goes by id, and then by label.
-- A keyword is first worth the copies that it saves, less its messages that it leaves with no folder. If the copies then don't all fit, leftover keywords go by the copies saved alone.
+- A keyword is first worth the copies that it saves, less its messages that it leaves with no folder. If the copies then don't all fit, leftover keywords go by the copies saved alone, and only until every copy that's still wanted fits.
 - A copy that doesn't fit is passed over for later ones that do.
 - The budget counts the export's sizes, and none of the server's overhead. kB, MB and GB are powers of 1,000, and KiB, MiB and GiB of 1,024.
 - In a folder's name, `_` replaces `. * % \ "`, control characters, a leading `#` or `~`, and an empty level.

@@ -54,7 +54,7 @@ It has a line for each distinct message. Deliver the message to `home` and to ea
     {"id":"accept","size":4000,"read":true,"flagged":false,"home":"House","copies":["Sent"],"keywords":[]}
 
 ## How it decides
-1. **Keywords** go to the labels that cut across others, and so save the most copies. A label that mostly stands alone stays a folder, unless space is short and a keyword is left over. Inbox, Sent, Drafts, Archive, Trash and Spam stay folders, and Starred becomes the `\Flagged` flag, which uses no keyword.
+1. **Keywords** go to the labels that cut across others, and so save the most copies. A label that mostly stands alone stays a folder, unless space is short and a keyword is left over. Leftover keywords are spent only until every copy fits. Inbox, Sent, Drafts, Archive, Trash and Spam stay folders, and Starred becomes the `\Flagged` flag, which uses no keyword.
 2. **Homes.** A conversation lives in the folder that most of its messages are labeled with, or in Archive if there's none. It lives in Sent only if you sent all of it. Trash, spam and drafts stay in their own folders, and have no say in where the rest goes.
 3. **Copies** put messages into their other labels' folders while there's room. Those that raise a label's percentage most for their bytes come first. Trash and spam are never copied.
 

@@ -1,10 +1,10 @@
 // Groups messages into conversations by their reply links.
 import graph
 import ./labels { Label }
-import ./messages { Message, are_linked }
+import ./messages { Message, Tally, are_linked }
 
 // Counts only the messages that follow the conversation to its home.
-pub data Conversation { size: Int = 0, label_counts: Map<Label, Int> = Map() }
+pub data Conversation { size: Int = 0, label_counts: Map<Label, Tally> = Map() }
 
 pub data Conversations {
   all: List<Conversation>,
@@ -111,7 +111,7 @@ fn Conversation.count_in(edit self, message: Message) {
 
   if message.fixed_home() is not none { return }
   @size += 1
-  for label in message.labels { @label_counts.increment(label) }
+  for label in message.labels { @label_counts.get_or_insert(label, Tally {}).add(message) }
 }
 
 // Returns a number for each message, which it shares with those that a chain of links joins it to.

@@ -16,6 +16,13 @@ test "links may form a loop" {
 test "drafts, trash and spam link a conversation, but aren't counted in it" {
   between = mail("b", each("Drafts Tax", "Trash Tax", "Spam Tax"), "a")
   conversations = group([mail("a", "Inbox"), between, mail("c", "Inbox Sent", "b")])
-  expect conversations.all
-    == [Conversation { size: 2, label_counts: Map.of_pairs([(Label.inbox, 2), (Label.sent, 1)]) }]
+  expect conversations.all == [
+    Conversation {
+      size: 2,
+      label_counts: Map.of_pairs([
+        (Label.inbox, Tally { count: 2, bytes: 20 }),
+        (Label.sent, Tally { count: 1, bytes: 10 }),
+      ]),
+    },
+  ]
 }

@@ -74,7 +74,7 @@ fn gaps(planned: [Delivery], roles: Roles, sizes: LabelSizes) -> List<Gap> {
       }
 
       if folder == delivery.home or roles.role(folder) is not :folder { continue }
-      found.push(Gap { at, folder, cost: i128(message.size) * sizes[folder] })
+      found.push(Gap { at, folder, cost: i128(message.size) * sizes[folder].count })
     }
   }
 

@@ -4,8 +4,8 @@ import ./labels { Label }
 import ./messages { LabelSizes, Message }
 import ./roles { Roles }
 
-// A folder that a conversation could live in, and how many of its messages have that label.
-pub data Candidate { folder: Label, votes: Int }
+// A folder that a conversation could live in, and the count and size of its mail with that label.
+pub data Candidate { folder: Label, votes: Int, bytes: i128 }
 
 // Whether a whole conversation may be filed in a folder that some or all of it is labeled with.
 table can_hold(folder: Label, is_unanimous: Bool) -> Bool {
@@ -24,12 +24,12 @@ pub fn candidates(conversation: Conversation, roles: Roles, sizes: LabelSizes) -
   }
 
   conversation.label_counts
-    .map((folder, votes) => Candidate { folder, votes })
+    .map((folder, tally) => Candidate { folder, votes: tally.count, bytes: tally.bytes })
     .filter(
       each => roles.role(each.folder) is :folder
         and can_hold(each.folder, each.votes == conversation.size)
     )
-    .sorted_by(each => (-each.votes, sizes[each.folder], each.folder.title()))
+    .sorted_by(each => (-each.votes, sizes[each.folder].count, each.folder.title()))
 }
 
 fn shared_home(conversation: Conversation, roles: Roles, sizes: LabelSizes) -> Label {

@@ -7,10 +7,16 @@ import ./messages { LabelSizes }
 import ./roles { Roles }
 
 // A keyword is worth the copies that it saves. With `keep_folders`, each message that it would
-// leave with no folder but Archive counts against that.
-pub type Goal = keep_folders | fewest_copies
+// leave with no folder but Archive counts against that. With `save_bytes` it doesn't, and the goal
+// is met once the copies that are saved come to that size.
+pub type Goal = keep_folders | save_bytes(i128)
 
-// Adds keywords one at a time, the one that's worth most first, while any is worth something.
+fn Goal.is_met(self, saved_bytes: i128) -> Bool {
+  self is :save_bytes(bytes) and saved_bytes >= bytes
+}
+
+// Adds keywords one at a time, the one that's worth most first, until the goal is met or none is
+// worth anything.
 pub fn choose(
   edit roles: Roles,
   conversations: [Conversation],
@@ -29,19 +35,25 @@ pub fn choose(
   var contests = conversations.map(conversation => homes.candidates(conversation, roles, sizes))
 
   // A label is first taken to need a copy of every message, and then corrected where it's the home.
-  var worth = copy sizes, entered = Map<Label, List<Size>>()
+  var worth = Map.of_pairs(sizes.map((label, tally) => (label, tally.count)))
+  var entered = Map<Label, List<Size>>()
   for at, candidates in contests {
     if correction(candidates, goal) is some((home, amount)) { worth[home] -= amount }
     for candidate in candidates { entered.get_or_insert(candidate.folder, []).push(at) }
   }
 
-  while roles.keywords.size < limit {
+  // Bytes are counted in the same way, so that no keyword needs a new plan to see whether it fits.
+  var saved_bytes: i128 = 0
+  while roles.keywords.size < limit and not goal.is_met(saved_bytes) {
     keyword = worthiest(worth, roles, sizes) else break
     roles.keywords.add(keyword)
+    saved_bytes += sizes[keyword].bytes
     for at in entered.get(keyword) else continue {
       edit candidates = contests[at]
       if correction(candidates, goal) is some((home, amount)) { worth[home] += amount }
+      saved_bytes -= bytes_at_home(candidates)
       candidates.retain(candidate => candidate.folder != keyword)
+      saved_bytes += bytes_at_home(candidates)
       if correction(candidates, goal) is some((home, amount)) { worth[home] -= amount }
     }
   }
@@ -59,8 +71,11 @@ fn correction(candidates: [Candidate], goal: Goal) -> (Label, Int)? {
   (home.folder, home.votes - true_worth)
 }
 
+// The size of the mail that needs no copy, because its label is the conversation's home.
+fn bytes_at_home(candidates: [Candidate]) -> i128 { candidates.first()?.bytes else 0 }
+
 // A tie goes to the rarer label, so that the broader one stays a folder.
 fn worthiest(worth: Map<Label, Int>, roles: Roles, sizes: LabelSizes) -> Label? {
   open = worth.keys().filter(label => roles.is_open_to_choice(label) and worth[label] > 0)
-  open.min_by(label => (-worth[label], sizes[label], label.title()))
+  open.min_by(label => (-worth[label], sizes[label].count, label.title()))
 }

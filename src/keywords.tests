@@ -1,5 +1,8 @@
 import ./helpers { label_list, mail }
 
+// No test has this much mail to save.
+const fewest_copies = Goal.save_bytes(1000)
+
 // Returns the keywords for unrelated messages that have these labels.
 fn chosen(labels: [Str], limit: Size, goal: Goal = :keep_folders) -> List<Label> {
   everything = List.filled_by(labels.size, at => mail("{at}", labels[at]))
@@ -15,7 +18,11 @@ fn chosen(labels: [Str], limit: Size, goal: Goal = :keep_folders) -> List<Label>
 }
 
 test "the label that cuts across the others becomes the keyword" {
-  expect chosen(["Work Todo", "Home Todo", "Work", "Home"], 5, each(Goal.all)) == label_list("Todo")
+  expect chosen(
+    ["Work Todo", "Home Todo", "Work", "Home"],
+    5,
+    each(Goal.keep_folders, fewest_copies),
+  ) == label_list("Todo")
 }
 
 test "the limit is kept, and goes to the labels that save most" {
@@ -25,19 +32,26 @@ test "the limit is kept, and goes to the labels that save most" {
 }
 
 test "of two labels that only overlap each other, one stays a folder" {
-  expect chosen(["A B", "A B"], 5, each(Goal.all)) == label_list("A")
+  expect chosen(["A B", "A B"], 5, each(Goal.keep_folders, fewest_copies)) == label_list("A")
 }
 
 test "a label that mostly stands alone stays a folder, unless only copies count" {
   labels = ["Work Inbox", "Work", "Work"]
   expect chosen(labels, 5).is_empty()
-  expect chosen(labels, 5, :fewest_copies) == label_list("Work")
+  expect chosen(labels, 5, fewest_copies) == label_list("Work")
 }
 
 test "no keyword is spent on standard labels or on trash" {
-  expect chosen(["Inbox Sent Starred", "Trash A B"], 5, each(Goal.all)).is_empty()
+  expect chosen(["Inbox Sent Starred", "Trash A B"], 5, each(Goal.keep_folders, fewest_copies))
+    .is_empty()
 }
 
 test "a draft's label is worth a keyword, since a draft can't move" {
   expect chosen(["Drafts Work"], 5) == label_list("Work")
+}
+
+test "a keyword saves only the bytes of copies, and not those of the mail that lived there" {
+  labels = ["A Inbox", "A", "B Inbox", "B", "Inbox"]
+  expect chosen(labels, 5, :save_bytes(each(1, 10))) == label_list("A")
+  expect chosen(labels, 5, :save_bytes(each(11, 20, 21))) == label_list("A B")
 }

@@ -54,13 +54,21 @@ pub fn used_labels(messages: [Message]) -> Set<Label> {
   used
 }
 
-// How many messages were visible under each label.
-pub type LabelSizes = Map<Label, Int>
+// How many messages there are of some kind, and their total size.
+pub data Tally { count: Int = 0, bytes: i128 = 0 }
+
+pub fn Tally.add(edit self, message: Message) {
+  @count += 1
+  @bytes += message.size
+}
+
+// The messages that were visible under each label.
+pub type LabelSizes = Map<Label, Tally>
 
 pub fn label_sizes(messages: [Message]) -> LabelSizes {
-  var sizes = Map<Label, Int>()
+  var sizes = Map<Label, Tally>()
   for message in messages {
-    for label in message.visible_labels() { sizes.increment(label) }
+    for label in message.visible_labels() { sizes.get_or_insert(label, Tally {}).add(message) }
   }
 
   sizes

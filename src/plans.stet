@@ -100,7 +100,8 @@ pub fn make(listed: [Message], server: Server, pins: Roles = Roles {}) -> Plan {
 
   // When space is short, finding a label's mail matters more than keeping it as a folder.
   if usage.is_short() and roles.keywords.size < server.keyword_limit {
-    keywords.choose(edit roles, grouped.all, sizes, server.keyword_limit, :fewest_copies)
+    excess = usage.ideal_bytes - server.budget
+    keywords.choose(edit roles, grouped.all, sizes, server.keyword_limit, :save_bytes(excess))
     planned = send_home(merged, grouped, roles, sizes)
     usage = copies.add(edit planned, roles, sizes, server.budget)
   }
