@@ -245,10 +245,19 @@ test "a budget that's one byte short costs one folder, and not all of them" with
   })
 }
 
-test "an empty export gives an empty manifest" with scenarios {
+test "an export with no messages is refused, and the manifest stays as it was" with scenarios {
   with_tool(() => {
-    expect run_command("- --budget 0 -o out").stdout.starts_with("Mail      0 messages")
-    expect read_file("out") == ""
+    nothing = each("", "\n", " \r\n\n")
+    write_file("empty", nothing)
+    earlier = text_of(:planned) + "\n"
+    write_file("out", earlier)
+    command = "{each("-", "empty")} --budget 100 {each("", "--rename Bin=Bins --drop Work")}"
+    for target in ["out", "absent"] {
+      expect run_command("{command} -o {target}", input: nothing)
+        == refusal(1, "the export has no messages")
+    }
+
+    expect read_file("out") == earlier and read_file("absent") is none
   })
 }
 
