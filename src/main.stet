@@ -24,8 +24,9 @@ claim before plans.make(_, server, _) {
   }
 }
 
-// All that's ever saved is the whole manifest of the plan that was made.
+// All that's ever saved is the whole manifest of the plan that was made, and it's never empty.
 claim before save(_, text) { last plans.make returned plan and manifest.lists(text, plan) }
+claim before save(_, text) { text.size > 0 }
 claim never uses files except [files.read, save]
 
 // Plans the move of a mailbox with labels onto a server with folders.
@@ -177,6 +178,9 @@ fn save(path: Path, text: Str) { io.save_with(path, add => add(text)) }
 
 fn run(options: Options) {
   claim if succeeds and options.manifest is not none { save returned _ }
+
+  // A refused run saves nothing. Once the save has begun, only a write can fail.
+  claim if save called { succeeds or fails io.Error }
 
   server = Server { budget: parse_budget(options.budget), keyword_limit: options.keywords }
   var spellings = spellings_with(options.rename)

@@ -428,6 +428,11 @@ fn with_one_size_each(drawn: [Mail], renames: Map<Text, Text>) -> List<Mail> {
 pub fn check_against_model(samples: [Sample], options: Options) {
   Options { spare, limit, .. } = options
   drawn = samples.map(sample => to_mail(sample))
+  if drawn.is_empty() {
+    expect expect_refusal(drawn, Map(), 1).contains("no messages")
+    return
+  }
+
   drawn_renames = usable_renames(drawn, options)
   renames = without_clashes(drawn, drawn_renames)
   export = with_one_size_each(drawn, renames)
