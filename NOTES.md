@@ -7,7 +7,6 @@
 - **What if the budget can't hold each message once?** We refuse, say how much is needed and write nothing, since that plan couldn't be delivered.
 - **Which comes first, a conversation or a label?** The conversation does. A message follows it even out of its own label's folder, and gets a copy there if there's room.
 - **Where does mail with no folder go if Archive is dropped or made a keyword?** Still to the folder Archive, since every message needs a home. The label then wins no conversation and gets no copies. Its row in the report says what the label became, and still counts the mail that lives there. We could instead refuse those two options for Archive.
-- **Should an empty export be refused?** It gives an empty manifest and exit code 0. So a pipe whose writer failed replaces an earlier manifest with an empty or a short one, and only the report's count shows it.
 - **How closely should folders follow the server's rules?** A label is named by itself, and a folder's name is never cut. So `work/Tax` isn't put under `Work`, `Inbox/Tax` isn't respelled to `INBOX/Tax`, and if `a.b` has to become `a_b_2`, then `a.b/c` lands under the other label's `a_b`. A server may refuse a very long name.
 
 ## Rules that must always hold
@@ -20,6 +19,7 @@
 7. The report never counts a message as found under a label unless the manifest puts it there.
 8. Two labels are never both taken for trash, or both for spam, unless I renamed them to one name.
 9. Lines of different sizes are never planned as one message.
+10. A refused run never changes my manifest.
 
 ## Other rules
 - Ids are compared exactly, so `<a@x>` and `a@x` differ. A blank link is no link.

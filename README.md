@@ -37,7 +37,7 @@ That prints:
 | `--drop LABEL` | Spend nothing on a label, such as "All Mail". Its messages are still delivered. Mail with no other folder lives in Archive even if you drop that label. |
 | `--rename OLD=NEW` | Rename a label, or merge it into another. If your trash or spam label isn't in English, name it this way: `--rename Papierkorb=Trash`. |
 
-The options for labels can be repeated. It exits with 1 if the export has a bad line or an id with two sizes, or the budget can't hold each message once, and with 2 for a wrong option or a file that can't be read or written.
+The options for labels can be repeated. It exits with 1 if the export has a bad line, no messages or an id with two sizes, or if the budget can't hold each message once. It exits with 2 for a wrong option, two labels for trash or for spam, or a file that can't be read or written. A refused run prints no report, and leaves the file named by `-o` as it was.
 
 ## The export
 It has a JSON object on each line, as in [demo/export.jsonl](demo/export.jsonl). `-` reads it from standard input.
@@ -81,6 +81,7 @@ The proofs start from the export's lines, once each has been decoded and its lab
 
 **The manifest and the report**
 - The only thing that's saved is the plan's whole manifest, which has one line for each message. A line reads back with the planned id, size, read state, flag, home, copies and keywords.
+- An empty manifest is never saved. A run that's refused for its export, its options or its budget saves nothing.
 - Each label of a planned message has a row, whose Complete, Found, Missing, Copies, Guests and Discarded are right. A message counts as found only if its line in the manifest puts it under that label. A row says 100% only if nothing is missing.
 
 **Only tested**

@@ -52,7 +52,7 @@ Options is cli.Cli {
 }
 
 type UsageError { reason: Text }
-type ReusedIds { ids: List<Text> }
+type ExportError { reason: Text }
 
 fn parse_budget(text: Str) -> Size {
   bytes = settings.SizeBase.decimal.parse_size(text)
@@ -105,8 +105,15 @@ fn refuse_to_overwrite(path: Path, source: io.Stat?) {
 
 fn read_export(options: Options, edit spellings: Spellings) -> List<Message> {
   listed = export.parse(export_bytes(options), edit spellings)
+
+  // A pipe looks finished even if the program that fed it failed.
+  if listed.is_empty() { fail ExportError { reason: "the export has no messages" } }
+
   reused = messages.reused_ids(listed)
-  if not reused.is_empty() { fail ReusedIds { ids: reused } }
+  if not reused.is_empty() {
+    advice = "give each message its own id: {quoted_list(reused)}"
+    fail ExportError { reason: "lines with one id differ in size, so {advice}" }
+  }
 
   for (old_name, _) in options.rename {
     if not spellings.has_seen(old_name) { fail unknown_label(old_name) }
@@ -201,10 +208,7 @@ fn main() -> u8 {
   run(options) catch e {
     return match e {
       export.InvalidLine(line) => report_error(1, "line {line.number}: {line.reason}")
-      ReusedIds(reused) => report_error(
-        1,
-        "lines with one id differ in size, so give each message its own id: {quoted_list(reused.ids)}",
-      )
+      ExportError(error) => report_error(1, error.reason)
       copies.BudgetTooSmall(short) => report_error(
         1,
         "the budget is too small: the mail needs {short.needed} bytes before any copies",

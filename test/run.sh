@@ -25,6 +25,11 @@ expect_text out '1 message'
 cat in | expect_exit 0 "$PROGRAM" - --budget 1kB -o manifest
 expect_text manifest '"home":"Work","copies":[],"keywords":["Tax"]'
 
+cp manifest earlier
+false | expect_exit 1 "$PROGRAM" - --budget 1kB -o manifest
+expect_text err 'no messages'
+cmp earlier manifest
+
 expect_exit 2 "$PROGRAM" - --budget 1kB -o in < in
 expect_text err 'would overwrite the export'
 expect_text in '"labels"'
