@@ -63,6 +63,30 @@ test "an export that's missing or damaged is refused" with scenarios {
   })
 }
 
+const one_message_report = """
+  Mail      1 message in 1 conversation
+  Split     0 conversations, by drafts, trash or spam
+  Keywords  0 of 5
+  Space     10 B of 10 B, with 0 B for 0 copies
+
+  Label  Becomes       Complete  Found  Missing  Copies  Guests  Discarded
+  Inbox  folder INBOX      100%      1        0       0       0          0
+
+  """
+
+test "a first line with just a byte-order mark is blank" with scenarios {
+  with_tool(() => {
+    write_file("mail", "\u{feff}\n" + export_of(["Inbox"]))
+    expect run_command("mail --budget 10") == CommandResult { stdout: one_message_report }
+    expect run_command("- --budget 10", input: "\u{feff}")
+      == refusal(1, "the export has no messages")
+
+    // That goes for an earlier manifest too.
+    write_file("out", "\u{feff}\n")
+    expect run_command("- --budget 1kB -o out", input: mail).exit_code == 0
+  })
+}
+
 test "lines that disagree about a message get a warning" with scenarios {
   with_tool(() => {
     run = run_command(
