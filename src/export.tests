@@ -48,3 +48,21 @@ test "a damaged line is read or refused, and never skipped" (position: u16, new_
   listed = parsed(export) catch InvalidLine(_) { return }
   expect listed.size == 1
 }
+
+table Piece       | text: Str {
+  message         | full_line
+  newline         | "\n"
+  carriage_return | "\r"
+  space           | " "
+  damage          | "x"
+}
+
+test "a byte-order mark changes nothing about how an export is read" (pieces: List<Piece>) {
+  export = pieces.map(piece => piece.text).join("")
+  listed = parsed(export) catch InvalidLine(line) {
+    expect parsed("\u{feff}{export}") fails InvalidLine { number: line.number, .. }
+    return
+  }
+
+  expect parsed("\u{feff}{export}") == listed
+}
