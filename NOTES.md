@@ -22,6 +22,7 @@
 10. A refused run never changes my manifest.
 
 ## Other rules
+- Blank lines in the export are skipped, and so is a byte-order mark at its start.
 - Ids are compared exactly, so `<a@x>` and `a@x` differ. A blank link is no link.
 - Links join messages through ids that the export lacks, and through trash, spam and drafts.
 - Labels that differ only in case, outer spaces or Unicode form are one label, spelled as it first appears. Case follows Unicode's folding, so Maße and Masse are one label too.

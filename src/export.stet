@@ -24,13 +24,15 @@ pub fn parse(export: [u8], edit spellings: Spellings) -> List<Message> {
     every message in result { message.has_each_label_once() }
   }
 
-  // No line is skipped unless it's blank.
+  // No line is skipped unless it's blank. A leading byte-order mark is no part of the first.
   claim if succeeds {
-    result.size == export.parts('\n').count(text => text.trim().size > 0)
+    unmarked = if export.starts_with("\u{feff}") { export[3..] } else { export }
+    result.size == unmarked.parts('\n').count(text => text.trim().size > 0)
   }
 
   var listed = List<Message>(), number = 0
-  for text in export.split('\n') {
+  content = export.strip_prefix("\u{feff}") else export
+  for text in content.split('\n') {
     number += 1
     if text.trim().is_empty() { continue }
     line = json.decode_strict<Line>(text, ignores_unknown_names: true) catch e {
