@@ -1,13 +1,7 @@
 # Notes
 
 ## Open questions
-- **What does the export look like?** The spec names no format. We read JSON Lines, as README.md describes.
-- **What if those lines disagree?** We take the side that loses least: unread over read, and kept over trash or spam.
-- **What if one line is a draft, and another has the same message as sent?** Unless that draft is in trash or spam, the message lives in Drafts, and that alone gives no warning. An export may list a real draft once for each of its labels, so a line without Drafts proves nothing. We could instead let Sent win.
-- **What if the budget can't hold each message once?** We refuse, say how much is needed and write nothing, since that plan couldn't be delivered.
-- **Which comes first, a conversation or a label?** The conversation does. A message follows it even out of its own label's folder, and gets a copy there if there's room.
-- **Where does mail with no folder go if Archive is dropped or made a keyword?** Still to the folder Archive, since every message needs a home. The label then wins no conversation and gets no copies. Its row in the report says what the label became, and still counts the mail that lives there. We could instead refuse those two options for Archive.
-- **How closely should folders follow the server's rules?** A label is named by itself, and a folder's name is never cut. So `work/Tax` isn't put under `Work`, `Inbox/Tax` isn't respelled to `INBOX/Tax`, and if `a.b` has to become `a_b_2`, then `a.b/c` lands under the other label's `a_b`. A server may refuse a very long name.
+None.
 
 ## Rules that must always hold
 1. Every distinct message of mine has exactly one main home.
@@ -22,6 +16,8 @@
 10. A refused run never changes my manifest.
 
 ## Other rules
+- The export is JSON Lines, as README.md describes. Where lines of one message disagree, the side that loses least wins: unread over read, and kept over trash or spam.
+- A message that one line has as a draft and another as sent lives in Drafts, with no warning, unless that draft is in trash or spam.
 - Blank lines in the export are skipped, and so is a byte-order mark at its start.
 - Ids are compared exactly, so `<a@x>` and `a@x` differ. A blank link is no link.
 - Links join messages through ids that the export lacks, and through trash, spam and drafts.
@@ -32,10 +28,14 @@
 - That refusal and that warning name the labels as they are after renames. TRASH counts as just Trash, and `[Gmail]/Trash` doesn't.
 - Trash and spam keep their keywords and their flag in the manifest, though the report counts them as discarded.
 - For a message that has several, Trash wins over Spam, and Spam over Drafts.
+- A conversation comes before a label. A message follows it even out of its own label's folder, and gets a copy there if there's room.
+- If Archive is dropped or made a keyword, it's still the home of mail with no other folder. The label then wins no conversation and gets no copies. Its row in the report says what it became, and still counts the mail that lives there.
 - A tie between homes or between keywords goes to the rarer label, and then to the first by name. A tie between copies goes by id, and then by label.
 - A keyword is first worth the copies that it saves, less its messages that it leaves with no folder. If the copies then don't all fit, leftover keywords go by the copies saved alone, and only until every copy that's still wanted fits.
 - A copy that doesn't fit is passed over for later ones that do.
+- A budget that can't hold each message once is refused, with the number of bytes that's needed.
 - The budget counts the export's sizes, and none of the server's overhead. kB, MB and GB are powers of 1,000, and KiB, MiB and GiB of 1,024.
+- A label is named by itself, and a folder's name is never cut, though a server may refuse a very long one. So `work/Tax` isn't put under `Work`, `Inbox/Tax` isn't respelled to `INBOX/Tax`, and if `a.b` has to become `a_b_2`, then `a.b/c` lands under the other label's `a_b`.
 - In a folder's name, `_` replaces `. * % \ "`, control characters, a leading `#` or `~`, and an empty level.
 - A label such as Trash/Keep becomes the folder _Trash/Keep, so that emptying the trash can't take it.
 - A keyword is ASCII and cut to 42 bytes. It's never Junk, NonJunk or NotJunk, which mail clients act on.

@@ -60,6 +60,12 @@ It has a line for each distinct message. Deliver the message to `home` and to ea
 
 These choices are greedy, so the plan may not be the best possible one. A million messages take about 5 seconds and 1 GB of memory.
 
+## Limits
+- A lone label of your own called Bin or Junk is only warned about. Rename it, or its mail is filed as trash or spam.
+- Other names of trash and spam, such as Deleted, Bulk or Papierkorb, need `--rename`. Until then they're ordinary labels, whose mail can follow its conversation into the inbox.
+- Two messages with one id and one size count as one.
+- An export that's cut off at the end of a line can't be noticed. Check the report's count of messages.
+
 ## What's proved and what's tested
 The proofs start from the export's lines, once each has been decoded and its labels recognized. They end at the text of the manifest and the cells of the report's table. They cover every run that finishes, and rely on the claims of Stet's libraries.
 
@@ -87,10 +93,10 @@ The proofs start from the export's lines, once each has been decoded and its lab
 **Only tested**
 - Decoding the lines, of which the proofs only check that each gives one message.
 - Reading the options, and passing your choices for labels on to planning.
-- Which label a spelling or a rename stands for. That includes recognizing the names of trash and spam.
-- Which homes, keywords and copies are picked among those that the rules allow. A plan with no keywords or copies, and every conversation in Archive, would satisfy the proofs.
+- Which label a spelling or a rename stands for. That includes recognizing the names of trash and spam, and refusing two labels for either.
+- Which homes, keywords and copies are picked among those that the rules allow. A plan with no keywords or copies, and every conversation in Archive, would satisfy the proofs. So it's only tested that leftover keywords stop once the copies fit.
 - How names are respelled, so that they have no character that a server would misread and no folder is inside the trash or spam.
-- The lines above the report's table, its Becomes column, its order and its layout, that it's printed, and the warnings.
+- The lines above the report's table, its Becomes column, its order and its layout, that it's printed, the warnings, and each refusal's words and exit code.
 - That the manifest's text reaches the file that you named, whole or not at all, and never replaces the export.
 
 The tests compare the whole manifest and report with a slow model, on generated mailboxes with generated options and labels that need respelling. They also cut the power as the command saves, and run it on 100,000 messages. It isn't proved that the command never panics: some indexes and counts are checked as it runs.
