@@ -45,4 +45,5 @@ None.
 - Renames don't chain, so two labels can trade names. They apply to the labels in `--as-folder`, `--as-keyword` and `--drop` too.
 - Percentages round down, so 100% means that nothing is missing.
 - The manifest is in the export's order. It has to be a regular file, and not the export itself.
+- The manifest is saved before the report is printed. A report that can't be printed is no refusal, so that run fails with the new manifest in place.
 - If the export comes through a pipe, the manifest replaces only an earlier manifest or a blank file, since any other could have fed the pipe.
