@@ -14,17 +14,19 @@ None.
 8. Two labels are never both taken for trash, or both for spam, unless I renamed them to one name.
 9. Lines of different sizes are never planned as one message.
 10. A refused run never changes my manifest.
+11. The Maildir is whole or absent, even after a power cut: each message is there byte for byte, in just the folders and with just the state that the plan gives it.
+12. Messages of an mbox that differ in any byte are never taken for one.
 
 ## Other rules
-- The export is JSON Lines, as README.md describes. Where lines of one message disagree, the side that loses least wins: unread over read, and kept over trash or spam.
+- The export is an mbox if it begins with `From `, and otherwise JSON Lines. Where lines of one message disagree, the side that loses least wins: unread over read, and kept over trash or spam.
 - A message that one line has as a draft and another as sent lives in Drafts, with no warning, unless that draft is in trash or spam.
 - Blank lines in the export are skipped, and so is a byte-order mark at its start.
-- Ids are compared exactly, so `<a@x>` and `a@x` differ. A blank link is no link.
+- Ids in JSON Lines are compared exactly, so `<a@x>` and `a@x` differ. A blank link is no link.
 - Links join messages through ids that the export lacks, and through trash, spam and drafts.
 - Labels that differ only in case, outer spaces or Unicode form are one label, spelled as it first appears. Case follows Unicode's folding, so Maße and Masse are one label too.
 - Standard labels are known by their common English names, with or without `[Gmail]/` or `\`. So Bin and Deleted Items are Trash, and Junk is Spam.
 - After `[Imap]/`, `INBOX/` or `INBOX.`, a name of trash or spam has to come at once and end the label. So `INBOX/[Gmail]/Trash` and `INBOX/Trash/Old` are ordinary.
-- Only names of trash and spam are refused or warned about. Draft, Archived and Flagged are silently Drafts, Archive and Starred.
+- Only names of trash and spam are refused or warned about. Draft, Archived and Flagged are silently Drafts, Archive and Starred, though Archived is no label in an mbox.
 - That refusal and that warning name the labels as they are after renames. TRASH counts as just Trash, and `[Gmail]/Trash` doesn't.
 - Trash and spam keep their keywords and their flag in the manifest, though the report counts them as discarded.
 - For a message that has several, Trash wins over Spam, and Spam over Drafts.
@@ -47,3 +49,14 @@ None.
 - The manifest is in the export's order. It has to be a regular file, and not the export itself.
 - The manifest is saved before the report is printed. A report that can't be printed is no refusal, so that run fails with the new manifest in place.
 - If the export comes through a pipe, the manifest replaces only an earlier manifest or a blank file, since any other could have fed the pipe.
+- In an mbox, a `From ` line starts an entry if it looks like a separator, with a time and a year or just an address, or if it's between an empty line and a header field. Any other is text that wasn't quoted, and stays in its message.
+- An entry that lacks its empty line is taken whole.
+- A Message-ID is the first id in the first such field, without spaces or comments. One that's a single word with no angle brackets gets them, and so does such a link if it has an `@`.
+- In X-Gmail-Labels, a quote that isn't closed at the end of its label is part of the label.
+- A message with the label Unread stays unread even if that label is renamed, and then has the new label too.
+- Unread, Opened and Archived can be renamed, but no other option can name them.
+- A date on a `From ` line is in UTC unless it gives an offset. If it can't be read, the file has the time of the run.
+- The Maildir has one list of keywords, in order of name, so a letter means the same in every folder. Copies of a draft have its `D`.
+- The folder above the Maildir has to exist.
+- The mbox counts as changed if it's replaced, or if its size, its times or a delivered message's bytes change.
+- If the manifest can't be saved, there's no Maildir either.
