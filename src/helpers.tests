@@ -43,3 +43,10 @@ pub fn size_refusal(ids: [Text]) -> CommandResult {
 pub fn guess_warning(name: Str, title: Str) -> Text {
   "refolder: warning: read the label \"{name}\" as {title}; if it's your own, use --rename\n"
 }
+
+// Returns an entry of an mbox. `fields` are more lines for its header.
+pub fn entry(labels: Str, fields: Str = "", body: Str = "Hi", minute: Int = 1) -> Text {
+  more = if fields == "" { "" } else { "{fields}\n" }
+  "From {1600 + minute}@xxx Mon Mar 02 09:{minute.zero_pad(2)}:00 +0000 2020\n"
+    + "X-Gmail-Labels: {labels}\n{more}\n{body}\n\n"
+}

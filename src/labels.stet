@@ -75,6 +75,13 @@ pub fn Spellings.resolve(edit self, old_name: Str) -> Label {
   @by_key.get_or_insert_by(unicode.name_key(name), () => first_spelling(unicode.trim(name))).label
 }
 
+// Returns a name's key before and after any rename. It then counts as seen, but makes no label.
+pub fn Spellings.keys_of(edit self, old_name: Str) -> (Text, Text) {
+  old_key = unicode.name_key(old_name)
+  @seen.add(old_key)
+  (old_key, unicode.name_key(@renames.get(old_key) else old_name))
+}
+
 fn first_spelling(name: Str) -> Spelling {
   Spelling { name, label: standard_label(name) else :custom(name) }
 }

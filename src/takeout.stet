@@ -1,0 +1,64 @@
+// Reads an mbox, as Google Takeout writes it.
+import sha256
+import ./headers
+import ./labels { Label, Spellings }
+import ./mboxrd
+import ./messages { Message }
+
+// The mail may not fit in memory, so messages are told apart by their SHA-256.
+pub type Digest = [u8; 32]
+
+// The first entry that gave a message. `at` and `size` are its place in the mbox.
+pub data Original { at: Size, size: Size, date: Moment?, digest: Digest }
+
+// The distinct messages of the entries so far.
+pub type Mailbox {
+  pub readonly listed: List<Message> = [],
+  pub readonly originals: Map<Text, Original> = Map(),  // By each message's id.
+  pub readonly has_labels_field: Bool = false,
+  digests: Set<Digest> = Set(),
+  entry_count: Size = 0,
+  bytes_read: Size = 0,
+}
+
+// `source` returns the next chunk of the mbox, or none at its end.
+pub fn parse<E>(edit spellings: Spellings, source: fn() -> List<u8>? fails E) -> Mailbox {
+  var mailbox = Mailbox {}
+  mboxrd.each_entry(source, entry => mailbox.add(entry, edit spellings))
+  mailbox
+}
+
+fn Mailbox.add(edit self, entry: [u8], edit spellings: Spellings) {
+  bytes = mboxrd.message_of(entry)
+  digest = sha256.sha256(bytes)
+  original = Original { at: @bytes_read, size: entry.size, date: mboxrd.date_of(entry), digest }
+  @entry_count += 1
+  @bytes_read += entry.size
+  if not @digests.add(digest) { return }
+
+  header = headers.parse(bytes)
+  if header.labels is not none { @has_labels_field = true }
+  (is_read, labels) = read_labels(header.labels else [], edit spellings)
+
+  // A Message-ID ends in `>`, so no sender can choose one that looks like a numbered id.
+  var id: Text = header.id else "", links = header.links
+  if header.id is none or @originals.has(id) {
+    if header.id is some(taken) { links.push(taken) }
+    id.add("#{@entry_count}")
+  }
+
+  @originals[id] = original
+  @listed.push(Message { id, size: bytes.size, is_read, labels, links })
+}
+
+// Returns whether the message is read, and its labels apart from those that only give its state.
+fn read_labels(names: [Text], edit spellings: Spellings) -> (Bool, List<Label>) {
+  var is_read = true, labels = Set<Label>()
+  for name in names {
+    (old_key, new_key) = spellings.keys_of(name)
+    if old_key == "unread" or new_key == "unread" { is_read = false }
+    if new_key is not "unread" | "opened" | "archived" { labels.add(spellings.resolve(name)) }
+  }
+
+  (is_read, labels.keys())
+}
