@@ -6,15 +6,21 @@ import system
 import unicode
 import ./copies
 import ./export
+import ./headers
 import ./labels { Label, Spellings }
 import ./manifest
+import ./mboxrd
 import ./messages { Message }
 import ./plans { Plan, Server }
 import ./report
 import ./roles { Role, Roles }
+import ./takeout { Original }
 
-// The plan is for the export's lines, and for the budget and the keywords that the user gave.
-claim before plans.make(listed, _, _) { last export.parse returned parsed and parsed == listed }
+// The plan is for the export's messages, and for the budget and the keywords that the user gave.
+claim before plans.make(listed, _, _) {
+  (last export.parse returned parsed and parsed == listed)
+    or (last takeout.parse returned mailbox and mailbox.listed == listed)
+}
 
 claim before plans.make(_, server, _) {
   any cli.read<Options>(_, _, _, _, _) returned options {
@@ -31,13 +37,13 @@ claim never uses files except [files.read, save]
 
 // Plans the move of a mailbox with labels onto a server with folders.
 data Options {
-  export: cli.FileOrDash,      // the list of messages as JSON Lines, or - for standard input
-  budget: Text,                // the most that all the mail may take, such as 500MB or 20GiB
-  keywords: Size = 5,          // how many keywords the server offers
-  manifest: cli.File?,         // write the delivery manifest here
-  as_folder: List<Text>,       // make this label a folder
-  as_keyword: List<Text>,      // make this label a keyword
-  drop: List<Text>,            // spend no folder, keyword or space on this label
+  export: cli.FileOrDash,  // an mbox or a list of messages as JSON Lines, or - for standard input
+  budget: Text,  // the most that all the mail may take, such as 500MB or 20GiB
+  keywords: Size = 5,  // how many keywords the server offers
+  manifest: cli.File?,  // write the delivery manifest here
+  as_folder: List<Text>,  // make this label a folder
+  as_keyword: List<Text>,  // make this label a keyword
+  drop: List<Text>,  // spend no folder, keyword or space on this label
   rename: List<(Text, Text)>,  // read the label OLD as NEW, as in Papierkorb=Trash
 }
 
@@ -71,22 +77,39 @@ fn spellings_with(renames: [(Text, Text)]) -> Spellings {
   Spellings(renames)
 }
 
-fn export_bytes(options: Options) -> List<u8> {
-  (bytes, source) = read_source(options.export)
+// Only an mbox has `originals`.
+data Export { listed: List<Message>, originals: Map<Text, Original>? }
 
-  // This comes after the read, since what feeds a pipe may also be writing the file.
-  if options.manifest is some(file) { refuse_to_overwrite(file.path(), source) }
-  bytes
+fn read_export(options: Options, edit spellings: Spellings) -> Export {
+  var (input, source) = open_source(options.export)
+  _ = input.fill(mboxrd.mark.size)
+  if not input.buffered().starts_with(mboxrd.mark) {
+    bytes = input.read_all()
+    refuse_to_overwrite(options.manifest, source)
+    return Export { listed: export.parse(bytes, edit spellings), originals: none }
+  }
+
+  mailbox = takeout.parse(edit spellings, () => input.next())
+  refuse_to_overwrite(options.manifest, source)
+  if not mailbox.has_labels_field {
+    fail ExportError { reason: "no message in the mbox has the field {headers.labels_field}" }
+  }
+
+  Export { listed: mailbox.listed, originals: mailbox.originals }
 }
 
-// Also returns what the bytes came from, if that's known.
-fn read_source(source: cli.FileOrDash) -> (List<u8>, io.Stat?) {
-  if source.path() is some(path) { return (io.reader(path).read_all(), io.stat(path)) }
-  redirected = io.open_stdin() else return (io.read_stdin(), none)
-  (redirected.read_all(), redirected.stat())
+// Also returns what the bytes come from, if that's known.
+fn open_source(source: cli.FileOrDash) -> (io.Reader, io.Stat?) {
+  if source.path() is some(path) { return (io.reader(path), io.stat(path)) }
+  redirected = io.open_stdin() else return (io.stdin(), none)
+  stat = redirected.stat()
+  (redirected.into_reader(), stat)
 }
 
-fn refuse_to_overwrite(path: Path, source: io.Stat?) {
+// Call this after the read, since what feeds a pipe may also be writing the file.
+fn refuse_to_overwrite(manifest_file: cli.File?, source: io.Stat?) {
+  file = manifest_file else return
+  path = file.path()
   target = io.stat(path) else return
   if target.kind is not :file { return }  // `save` never replaces anything else.
   if source is some(known) and known.kind is :file {
@@ -103,9 +126,7 @@ fn refuse_to_overwrite(path: Path, source: io.Stat?) {
   })
 }
 
-fn read_export(options: Options, edit spellings: Spellings) -> List<Message> {
-  listed = export.parse(export_bytes(options), edit spellings)
-
+fn check_export(listed: [Message], options: Options, spellings: Spellings) {
   // A pipe looks finished even if the program that fed it failed.
   if listed.is_empty() { fail ExportError { reason: "the export has no messages" } }
 
@@ -124,8 +145,6 @@ fn read_export(options: Options, edit spellings: Spellings) -> List<Message> {
   for id in messages.conflicting_ids(listed) {
     Log.line("refolder: warning: merged lines for {id} that differ in read state or trash")
   }
-
-  listed
 }
 
 // A mailbox has one trash and one spam, so a second label for either may be the user's own.
@@ -191,9 +210,12 @@ fn run(options: Options) {
 
   server = Server { budget: parse_budget(options.budget), keyword_limit: options.keywords }
   var spellings = spellings_with(options.rename)
-  listed = read_export(options, edit spellings)
-  pins = pinned_roles(options, messages.used_labels(listed), edit spellings)
-  plan = plans.make(listed, server, pins)
+  exported = read_export(options, edit spellings)
+  check_export(exported.listed, options, spellings)
+  used = messages.used_labels(exported.listed)
+  var pins = pinned_roles(options, used, edit spellings)
+  if exported.originals is not none { takeout.drop_automatic_labels(edit pins, used) }
+  plan = plans.make(exported.listed, server, pins)
   if options.manifest is some(file) { save(file.path(), manifest.render(plan)) }
   io.with_stdout(add => add(report.render(plan, server)))
 }

@@ -4,7 +4,7 @@ import server/scenarios {
   CommandResult, check_all_or_nothing, check_concurrent, read_file, run_command, write_file,
 }
 
-import ./helpers { clash_refusal, guess_warning, refusal, size_refusal }
+import ./helpers { clash_refusal, entry, guess_warning, refusal, size_refusal }
 import ./model { Sample, check_against_model }
 
 const mail = [
@@ -544,4 +544,156 @@ test "the manifest and the report match a slow model" (
   options: model.Options,
 ) with scenarios {
   with_tool(() => check_against_model(samples, options))
+}
+
+const takeout_report = """
+  Mail      4 messages in 3 conversations
+  Split     0 conversations, by drafts, trash or spam
+  Keywords  0 of 5
+  Space     433 B of 900 B, with 81 B for 1 copy
+
+  Label              Becomes         Complete  Found  Missing  Copies  Guests  Discarded
+  Archive            folder Archive         -      0        0       0       1          0
+  Category Personal  dropped               0%      0        1       0       0          0
+  Category Updates   dropped               0%      0        1       0       0          0
+  House              folder House        100%      2        0       0       0          0
+  Important          dropped               0%      0        1       0       0          0
+  Inbox              folder INBOX        100%      1        0       0       0          0
+  Sent               folder Sent         100%      1        0       1       0          0
+  Starred            flag \\Flagged       100%      1        0       0       0          0
+
+  """
+
+test "an mbox is planned without Gmail's own labels" with scenarios {
+  with_tool(() => {
+    entries = [
+      entry(
+        "Archived,Important,Opened,Category Personal,House",
+        "Message-ID: <a@x>",
+        "Quote\n>From the roofer\n>>From before",
+      ),
+      entry("Sent,Opened,House", "Message-ID: <b@x>\nIn-Reply-To: <a@x>", "Yes", 2),
+      entry("Archived,Unread,Category Updates", "Message-ID: <c@x>", "Parcel", 3),
+      entry("Inbox,Unread,Starred", "Message-ID: <d@x>", "Hello", 4),
+    ]
+    write_file("mail", entries.join("").replace("\n", "\r\n"))
+    expect run_command("mail --budget 900") == CommandResult { stdout: takeout_report }
+  })
+}
+
+const chosen_report = """
+  Mail      3 messages in 2 conversations
+  Split     0 conversations, by drafts, trash or spam
+  Keywords  2 of 5
+  Space     263 B of 900 B, with 0 B for 0 copies
+
+  Label            Becomes                 Complete  Found  Missing  Copies  Guests  Discarded
+  Café             folder Café                 100%      1        0       0       1          0
+  Category Social  dropped                       0%      0        1       0       0          0
+  Category theory  folder Category theory      100%      1        0       0       0          0
+  Important        keyword Important           100%      1        0       0       0          0
+  Tax, old         keyword Tax__old            100%      1        0       0       0          0
+
+  """
+
+test "a piped mbox has its labels decoded, and Gmail's own can be kept" with scenarios {
+  with_tool(() => {
+    input = """
+      From 1601@xxx Mon Mar 02 09:01:00 +0000 2020
+      X-Gmail-Labels: Ungelesen,"Tax, old",
+       Important,,Category theory
+      Message-ID: <a@x>
+      X-Gmail-Labels: Trash
+
+      One
+
+      From 1602@xxx Mon Mar 02 09:02:00 +0000 2020
+      x-gmail-labels: =?UTF-8?Q?Caf=C3=A9,OPENED,Category_Social?=
+      Message-ID: <b@x>
+
+      Two
+
+      From 1603@xxx Mon Mar 02 09:03:00 +0000 2020
+      Message-ID: <c@x>
+      References: <gone@x>
+      \t<b@x>
+
+      X-Gmail-Labels: Spam
+
+
+      """
+    options = "--rename Ungelesen=Unread --as-keyword Important --as-folder 'Category theory'"
+    expect run_command("- --budget 900 {options}", input: input)
+      == CommandResult { stdout: chosen_report }
+  })
+}
+
+const twins_report = """
+  Mail      5 messages in 3 conversations
+  Split     1 conversation, by drafts, trash or spam
+  Keywords  0 of 5
+  Space     200 B of 900 B, with 0 B for 0 copies
+
+  Label  Becomes       Complete  Found  Missing  Copies  Guests  Discarded
+  Inbox  folder INBOX      100%      2        0       0       0          0
+  Notes  folder Notes      100%      2        0       0       0          0
+  Trash  folder Trash      100%      1        0       0       0          0
+
+  """
+
+test "entries of an mbox are one message only if they give the same bytes" with scenarios {
+  with_tool(() => {
+    id = "Message-ID: <a@x>"
+    entries = [
+      entry("Inbox", id, "Pay 10", 1),
+      entry("Inbox", id, "Pay 10", 2),
+      entry("Inbox", id, "Pay 99", 3),
+      entry("Trash", id, "Pay 10", 4),
+      entry("Notes", "", "Milk", 5),
+      entry("Notes", "", "Eggs", 6),
+      entry("Notes", "", "Milk", 7),
+    ]
+    write_file("mail", entries.join(""))
+    expect run_command("mail --budget 900 -o out") == CommandResult { stdout: twins_report }
+    saved = read_file("out") else panic("no manifest")
+    expect saved.lines().map(line => json.decode_strict<manifest.Entry>(line).id)
+      == ["<a@x>", "<a@x>#3", "<a@x>#4", "#5", "#6"]
+  })
+}
+
+test "an mbox that has no labels in any header is refused" with scenarios {
+  with_tool(() => {
+    write_file(
+      "mail",
+      "From 1601@xxx Mon Mar 02 09:01:00 +0000 2020\n"
+        + "Message-ID: <a@x>\nStatus: O\n\nX-Gmail-Labels: Inbox\n\n",
+    )
+    expect run_command("mail --budget 900 -o out")
+      == refusal(1, "no message in the mbox has the field X-Gmail-Labels")
+    expect read_file("out") is none
+    expect run_command("- --budget 900", input: entry("")).exit_code == 0
+  })
+}
+
+test "the manifest never replaces an mbox" with scenarios {
+  with_tool(() => {
+    write_file("mail", entry("Inbox"))
+    run = run_command("{each("mail", "-")} --budget 900 -o mail", input: entry("Inbox"))
+    expect run.exit_code == 2 and read_file("mail") == entry("Inbox")
+  })
+}
+
+test "Gmail's own labels go by their new names, and only in an mbox" with scenarios {
+  with_tool(() => {
+    write_file("mail", entry("IMPORTANT,Kategorie A,Category"))
+    renames = "--keywords 0 --rename Important=Vital --rename 'Kategorie A=category a'"
+    expect row_of("IMPORTANT", "") == "IMPORTANT dropped 0% 0 1 0 0 0"
+    expect row_of("Vital", renames) == "Vital folder Vital 100% 1 0 1 0 0"
+    expect row_of("category a", renames) == "category a dropped 0% 0 1 0 0 0"
+    expect row_of("Category", renames) == "Category folder Category 100% 1 0 0 0 0"
+
+    write_file("mail", export_of(["Important", "Unread"]))
+    name = each("Important", "Unread")
+    expect row_of(name, "") == "{name} folder {name} 100% 1 0 0 0 0"
+  })
 }

@@ -1,9 +1,11 @@
 // Reads an mbox, as Google Takeout writes it.
 import sha256
+import unicode
 import ./headers
 import ./labels { Label, Spellings }
 import ./mboxrd
 import ./messages { Message }
+import ./roles { Roles }
 
 // The mail may not fit in memory, so messages are told apart by their SHA-256.
 pub type Digest = [u8; 32]
@@ -61,4 +63,16 @@ fn read_labels(names: [Text], edit spellings: Spellings) -> (Bool, List<Label>) 
   }
 
   (is_read, labels.keys())
+}
+
+// Drops the labels that Gmail gives by itself, apart from those whose role the user chose.
+pub fn drop_automatic_labels(edit pins: Roles, used: Set<Label>) {
+  claim identical(pins.keywords, old pins.keywords)
+  claim every label in pins.pinned { pins.role(label) == (old pins).role(label) }
+
+  for label in used {
+    key = unicode.name_key(label.title())
+    is_automatic = key == "important" or key.starts_with("category ")
+    if is_automatic and pins.is_open_to_choice(label) { pins.dropped.add(label) }
+  }
 }
