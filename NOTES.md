@@ -54,7 +54,6 @@ None.
 - A Message-ID is the first id in the first such field, without spaces or comments. One that's a single word with no angle brackets gets them, and so does such a link if it has an `@`.
 - In X-Gmail-Labels, a quote that isn't closed at the end of its label is part of the label.
 - A message with the label Unread stays unread even if that label is renamed, and then has the new label too.
-- Unread, Opened and Archived can be renamed, but no other option can name them.
 - A date on a `From ` line is in UTC unless it gives an offset. If it can't be read, the file has the time of the run.
 - The Maildir has one list of keywords, in order of name, so a letter means the same in every folder. Copies of a draft have its `D`.
 - The folder above the Maildir has to exist.

@@ -106,7 +106,7 @@ fn line(plan: Plan, delivery: Delivery) -> Text {
   json.encode(entry_for(plan, delivery))
 }
 
-fn entry_for(plan: Plan, delivery: Delivery) -> Entry {
+pub fn entry_for(plan: Plan, delivery: Delivery) -> Entry {
   claim result.describes(delivery, plan)
 
   message = delivery.message
