@@ -1,5 +1,8 @@
 // The command line, the files and the exit codes. No other module uses a port.
 import cli
+import error
+import file_details
+import file_trees
 import io
 import settings
 import system
@@ -8,6 +11,7 @@ import ./copies
 import ./export
 import ./headers
 import ./labels { Label, Spellings }
+import ./maildir { Item, Layout }
 import ./manifest
 import ./mboxrd
 import ./messages { Message }
@@ -30,17 +34,18 @@ claim before plans.make(_, server, _) {
   }
 }
 
-// All that's ever saved is the whole manifest of the plan that was made, and it's never empty.
+// Apart from the Maildir, all that's saved is the plan's whole manifest, and it's never empty.
 claim before save(_, text) { last plans.make returned plan and manifest.lists(text, plan) }
 claim before save(_, text) { text.size > 0 }
-claim never uses files except [files.read, save]
+claim never uses files except [files.read, save, deliver]
 
-// Plans the move of a mailbox with labels onto a server with folders.
+// Moves a mailbox with labels onto a server with folders.
 data Options {
   export: cli.FileOrDash,  // an mbox or a list of messages as JSON Lines, or - for standard input
   budget: Text,  // the most that all the mail may take, such as 500MB or 20GiB
   keywords: Size = 5,  // how many keywords the server offers
   manifest: cli.File?,  // write the delivery manifest here
+  maildir: cli.File?,  // deliver an mbox's mail to this new Maildir
   as_folder: List<Text>,  // make this label a folder
   as_keyword: List<Text>,  // make this label a keyword
   drop: List<Text>,  // spend no folder, keyword or space on this label
@@ -51,6 +56,7 @@ Options is cli.Cli {
   export as "EXPORT",
   budget as "--budget SIZE",
   manifest as "-o --manifest FILE",
+  maildir as "--maildir DIR",
   as_folder as "--as-folder LABEL",
   as_keyword as "--as-keyword LABEL",
   drop as "--drop LABEL",
@@ -59,6 +65,7 @@ Options is cli.Cli {
 
 type UsageError { reason: Text }
 type ExportError { reason: Text }
+type DeliveryError { reason: Text }
 
 fn parse_budget(text: Str) -> Size {
   bytes = settings.SizeBase.decimal.parse_size(text)
@@ -202,22 +209,137 @@ fn unknown_label(name: Str) -> UsageError {
 // Unlike `io.save`, this refuses a device, which can't be replaced whole.
 fn save(path: Path, text: Str) { io.save_with(path, add => add(text)) }
 
+// The mbox that `--maildir` reads twice, and its state before the first time.
+type Mbox { file: io.File, stamp: Stamp }
+
+// A file's status time moves even if its modification time is put back.
+data Stamp {
+  device: Int,
+  inode: Int,
+  size: Int,
+  modified: system.FileTime,
+  status: system.FileTime,
+}
+
+fn stamp_of(path: Path) -> Stamp? {
+  facts = try file_details.metadata(path, follow: true)
+  Stamp {
+    device: facts.device,
+    inode: facts.inode,
+    size: facts.size,
+    modified: facts.modified,
+    status: facts.changed,
+  }
+}
+
+// Refuses a delivery that can't be made, before any time goes into reading the mail.
+fn open_for_delivery(options: Options, dir: Path) -> Mbox {
+  if options.keywords > maildir.max_keywords {
+    fail UsageError {
+      reason: "a Maildir has at most {maildir.max_keywords} keywords: lower --keywords",
+    }
+  }
+
+  if io.exists(dir) {
+    fail UsageError { reason: "--maildir needs a new folder, but \"{dir.display()}\" exists" }
+  }
+
+  no_mbox = UsageError { reason: "--maildir needs an mbox in a regular file, given by its name" }
+  path = options.export.path() else fail no_mbox
+  file = file_details.open_regular_file(path) catch io.Error {
+    reason: :not_file | :is_folder,
+    ..,
+  } {
+    fail no_mbox
+  }
+
+  stamp = stamp_of(path) else fail mbox_changed()
+  if file.read_exact(0, mboxrd.mark.size) != mboxrd.mark.bytes { fail no_mbox }
+  Mbox { file, stamp }
+}
+
+fn mbox_changed() -> DeliveryError { DeliveryError { reason: "the mbox changed during the run" } }
+
+fn Mbox.refuse_if_changed(self, options: Options) {
+  path = options.export.path() else panic("the mbox was opened by its name")
+  if stamp_of(path) != @stamp { fail mbox_changed() }
+}
+
+fn Mbox.read_again(self, original: Original) -> List<u8> {
+  entry = @file.read_exact(original.at, original.size) else fail mbox_changed()
+  original.message_in(entry) else fail mbox_changed()
+}
+
+// The budget is the only limit.
+const private_tree = system.TreeOptions {
+  max_total_bytes: Size.largest(),
+  max_entries: Size.largest(),
+  mode: 0o600,
+}
+
+// Builds the Maildir beside `dir`, syncs it, and only then gives it that name.
+fn deliver(dir: Path, items: [Item], mbox: Mbox, options: Options) {
+  var next = 0, contents: List<u8>? = none
+  undated = file_trees.save_tree(dir, private_tree, none, keep_times: true, (_, out) => {
+    if contents.take() is some(bytes) {
+      out.extend(bytes)
+      return :bytes
+    }
+
+    item = items.get(next) else {
+      mbox.refuse_if_changed(options)
+      return :done
+    }
+
+    next += 1
+    match item {
+      :folder(name) => :folder(name, system.EntryMetadata {})
+      :text(name, text) => {
+        contents = copy text.bytes
+        :file(name, system.EntryMetadata {})
+      }
+      :mail(name, original) => {
+        contents = mbox.read_again(original)
+        :file(name, system.EntryMetadata { modified: original.date?.seconds() })
+      }
+    }
+  }) catch error.Error(e) {
+    fail DeliveryError { reason: "the mail can't be written: {e.operator_message()}" }
+  }
+
+  if not undated.is_empty() {
+    Log.line("refolder: warning: the disk didn't take the dates of {undated.size} of the files")
+  }
+}
+
 fn run(options: Options) {
   claim if succeeds and options.manifest is not none { save returned _ }
+  claim if succeeds and options.maildir is not none { deliver returned _ }
 
   // A refused run saves nothing. Once the save has begun, only a write can fail.
   claim if save called { succeeds or fails io.Error }
 
   server = Server { budget: parse_budget(options.budget), keyword_limit: options.keywords }
   var spellings = spellings_with(options.rename)
+  mbox = if options.maildir is some(dir) { open_for_delivery(options, dir.path()) } else { none }
   exported = read_export(options, edit spellings)
+  if mbox is some(opened) { opened.refuse_if_changed(options) }
   check_export(exported.listed, options, spellings)
   used = messages.used_labels(exported.listed)
   var pins = pinned_roles(options, used, edit spellings)
   if exported.originals is not none { takeout.drop_automatic_labels(edit pins, used) }
   plan = plans.make(exported.listed, server, pins)
+
+  var layout: Layout? = none
+  if options.maildir is some(dir) and mbox is some(opened) {
+    originals = exported.originals else fail mbox_changed()
+    laid_out = maildir.lay_out(plan)
+    deliver(dir.path(), laid_out.items(originals), opened, options)
+    layout = laid_out
+  }
+
   if options.manifest is some(file) { save(file.path(), manifest.render(plan)) }
-  io.with_stdout(add => add(report.render(plan, server)))
+  io.with_stdout(add => add(report.render(plan, server, layout)))
 }
 
 // Prints the message on standard error, with any control characters escaped, and returns the code.
@@ -230,13 +352,14 @@ fn main() -> u8 {
   run(options) catch e {
     return match e {
       export.InvalidLine(line) => report_error(1, "line {line.number}: {line.reason}")
-      ExportError(error) => report_error(1, error.reason)
+      ExportError(refusal) => report_error(1, refusal.reason)
       copies.BudgetTooSmall(short) => report_error(
         1,
         "the budget is too small: the mail needs {short.needed} bytes before any copies",
       )
-      UsageError(error) => report_error(2, error.reason)
-      io.Error(error) => report_error(2, "{error}")
+      UsageError(refusal) => report_error(2, refusal.reason)
+      DeliveryError(refusal) => report_error(2, refusal.reason)
+      io.Error(failure) => report_error(2, "{failure}")
     }
   }
 

@@ -3,10 +3,17 @@ import printf
 import unicode { Align }
 import ./coverage { Coverage }
 import ./labels { Label }
+import ./maildir { Layout }
 import ./plans { Plan, Server }
 
-pub fn render(plan: Plan, server: Server) -> Text {
-  summary(plan, server).join("\n") + "\n\n" + label_table(plan)
+pub fn render(plan: Plan, server: Server, delivered: Layout?) -> Text {
+  var lines = summary(plan, server)
+  if delivered is some(layout) {
+    file_count = layout.files.size.with_noun("file")
+    lines.push("Maildir   {file_count} in {layout.folders().size.with_noun("folder")}")
+  }
+
+  lines.join("\n") + "\n\n" + label_table(plan)
 }
 
 fn summary(plan: Plan, server: Server) -> List<Text> {

@@ -13,6 +13,12 @@ pub type Digest = [u8; 32]
 // The first entry that gave a message. `at` and `size` are its place in the mbox.
 pub data Original { at: Size, size: Size, date: Moment?, digest: Digest }
 
+// Returns none if what's now at that place is another message.
+pub fn Original.message_in(self, entry: [u8]) -> List<u8>? {
+  bytes = mboxrd.message_of(entry)
+  if sha256.sha256(bytes) == @digest { bytes } else { none }
+}
+
 // The distinct messages of the entries so far.
 pub type Mailbox {
   pub readonly listed: List<Message> = [],

@@ -51,3 +51,11 @@ test "messages that differ in any one byte are two" {
   other[each(original.cut('\n').0.size + 1..original.size - 2)] = '!'
   expect Set.of(ids_in([original, other.utf8_lossy()])).size == 2
 }
+
+test "a message is found again at its place, unless its bytes have changed" {
+  entries = [entry("A"), entry("A"), entry("B", body: ">From me")]
+  original = parsed(entries).originals["#3"]
+  stored = "{entries.join("")[original.at..original.at + original.size]}"
+  expect original.message_in(stored) == "X-Gmail-Labels: B\n\nFrom me\n".bytes
+  expect original.message_in(stored.replace("me", "us")) is none
+}
