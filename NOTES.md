@@ -58,4 +58,5 @@ None.
 - The Maildir has one list of keywords, in order of name, so a letter means the same in every folder. Copies of a draft have its `D`.
 - The folder above the Maildir has to exist.
 - The mbox counts as changed if it's replaced, or if its size, its times or a delivered message's bytes change.
-- If the manifest can't be saved, there's no Maildir either.
+- The manifest has to be outside the Maildir. If it can't be written, there's no Maildir either.
+- The Maildir gets its name just before the manifest does, and is then never removed. If the disk fails after that, the step is tried again, with a warning. If it fails again, that's no refusal, so the run exits with 2 and the whole Maildir stays.

@@ -1,6 +1,7 @@
 // The command line, the files and the exit codes. No other module uses a port.
 import cli
 import error
+import file_changes
 import file_details
 import file_trees
 import io
@@ -37,7 +38,12 @@ claim before plans.make(_, server, _) {
 // Apart from the Maildir, all that's saved is the plan's whole manifest, and it's never empty.
 claim before save(_, text) { last plans.make returned plan and manifest.lists(text, plan) }
 claim before save(_, text) { text.size > 0 }
-claim never uses files except [files.read, save, deliver]
+
+claim before save_after(_, text, _) {
+  text.size > 0 and last plans.make returned plan and manifest.lists(text, plan)
+}
+
+claim never uses files except [files.read, save, save_after, write_tree]
 
 // Moves a mailbox with labels onto a server with folders.
 data Options {
@@ -209,6 +215,22 @@ fn unknown_label(name: Str) -> UsageError {
 // Unlike `io.save`, this refuses a device, which can't be replaced whole.
 fn save(path: Path, text: Str) { io.save_with(path, add => add(text)) }
 
+// Like `save`, but the file only gets its name once `work` has succeeded. It's on the disk before
+// that, so a file that can't be written is found out first.
+fn save_after<E>(path: Path, text: Str, work: fn() fails E | io.Error) {
+  // /dev/null takes everything, and anything else that's no file is refused.
+  if io.stat(path) is some(target) and target.kind is not :file {
+    io.save_with(path, add => add(text))
+    return work()
+  }
+
+  file_changes.save_by_writer(path, out => {
+    out.add(text)
+    out.sync()
+    work()
+  })
+}
+
 // The mbox that `--maildir` reads twice, and its state before the first time.
 type Mbox { file: io.File, stamp: Stamp }
 
@@ -242,6 +264,10 @@ fn open_for_delivery(options: Options, dir: Path) -> Mbox {
 
   if io.exists(dir) {
     fail UsageError { reason: "--maildir needs a new folder, but \"{dir.display()}\" exists" }
+  }
+
+  if options.manifest is some(file) and io.is_within(file.path(), dir) {
+    fail UsageError { reason: "the manifest has to be outside the Maildir" }
   }
 
   no_mbox = UsageError { reason: "--maildir needs an mbox in a regular file, given by its name" }
@@ -278,8 +304,8 @@ const private_tree = system.TreeOptions {
 }
 
 // Builds the Maildir beside `dir`, syncs it, and only then gives it that name.
-fn deliver(dir: Path, items: [Item], mbox: Mbox, options: Options) {
-  var next = 0, contents: List<u8>? = none
+fn write_tree(dir: Path, items: [Item], mbox: Mbox, options: Options) {
+  var next = 0, contents: List<u8>? = none, is_built = false
   undated = file_trees.save_tree(dir, private_tree, none, keep_times: true, (_, out) => {
     if contents.take() is some(bytes) {
       out.extend(bytes)
@@ -288,6 +314,7 @@ fn deliver(dir: Path, items: [Item], mbox: Mbox, options: Options) {
 
     item = items.get(next) else {
       mbox.refuse_if_changed(options)
+      is_built = true
       return :done
     }
 
@@ -304,6 +331,12 @@ fn deliver(dir: Path, items: [Item], mbox: Mbox, options: Options) {
       }
     }
   }) catch error.Error(e) {
+    // If it has its name, then it's whole, and only the sync of that name failed.
+    if is_built and e.code != "exists" and has_last_file(dir, items) {
+      Log.line("refolder: warning: the Maildir is whole, but the disk failed as it was named")
+      return io.sync_parent(dir)
+    }
+
     fail DeliveryError { reason: "the mail can't be written: {e.operator_message()}" }
   }
 
@@ -312,12 +345,36 @@ fn deliver(dir: Path, items: [Item], mbox: Mbox, options: Options) {
   }
 }
 
+// Tells this run's Maildir from a folder that something else has made meanwhile.
+fn has_last_file(dir: Path, items: [Item]) -> Bool {
+  some(:mail(name, _)) = items.last() else panic("the mail comes last, and there is some")
+  io.exists(dir.inside(name) else panic("an item's path is below the Maildir"))
+}
+
+// Writes the Maildir and any manifest, or neither. Once the Maildir has its name, the run can only
+// go forward, since a removal that's cut short would leave it neither whole nor absent.
+fn deliver(dir: Path, plan: Plan, items: [Item], mbox: Mbox, options: Options) {
+  file = options.manifest else return write_tree(dir, items, mbox, options)
+  text = manifest.render(plan)
+  var is_delivered = false
+  save_after(file.path(), text, () => {
+    write_tree(dir, items, mbox, options)
+    is_delivered = true
+  }) catch io.Error(failure) {
+    if not is_delivered { fail failure }
+    Log.line("refolder: warning: the Maildir is whole, but its manifest has to be saved again")
+    save(file.path(), text)
+  }
+}
+
 fn run(options: Options) {
-  claim if succeeds and options.manifest is not none { save returned _ }
-  claim if succeeds and options.maildir is not none { deliver returned _ }
+  claim if succeeds and options.manifest is not none { save returned _ or save_after returned _ }
+  claim if succeeds and options.maildir is not none { write_tree returned _ }
 
   // A refused run saves nothing. Once the save has begun, only a write can fail.
-  claim if save called { succeeds or fails io.Error }
+  claim if save called or save_after returned _ or write_tree returned _ {
+    succeeds or fails io.Error
+  }
 
   server = Server { budget: parse_budget(options.budget), keyword_limit: options.keywords }
   var spellings = spellings_with(options.rename)
@@ -334,11 +391,12 @@ fn run(options: Options) {
   if options.maildir is some(dir) and mbox is some(opened) {
     originals = exported.originals else fail mbox_changed()
     laid_out = maildir.lay_out(plan)
-    deliver(dir.path(), laid_out.items(originals), opened, options)
+    deliver(dir.path(), plan, laid_out.items(originals), opened, options)
     layout = laid_out
+  } else if options.manifest is some(file) {
+    save(file.path(), manifest.render(plan))
   }
 
-  if options.manifest is some(file) { save(file.path(), manifest.render(plan)) }
   io.with_stdout(add => add(report.render(plan, server, layout)))
 }
 
