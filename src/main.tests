@@ -7,7 +7,7 @@ import server/scenarios {
 }
 
 import ./helpers { clash_refusal, entry, guess_warning, refusal, size_refusal }
-import ./model { Sample, check_against_model }
+import ./model { Posted, Sample, check_against_model, check_mbox_against_model }
 
 const mail = [
   `{"id":"a","size":100,"read":true,"labels":["Work","Tax 2026"]}`,
@@ -920,4 +920,12 @@ test "a folder that appears during the run is left as it is" with scenarios {
     expect run.exit_code == 2 and run.stdout == "" and read_file("out") == "old"
     expect all_files().keys().sorted() == ["M/theirs", "mail", "out"]
   })
+}
+
+test "an mbox's Maildir, manifest and report match a slow model" (
+  first: Posted,
+  others: List<Posted>,
+  options: model.Options,
+) with scenarios {
+  with_tool(() => check_mbox_against_model([first] + others, options))
 }

@@ -3,7 +3,7 @@
 import json { Json }
 import printf
 import unicode
-import server/scenarios { CommandResult, read_file, run_command }
+import server/scenarios { CommandResult, main_host, read_file, run_command, write_file }
 
 // There are few ids and labels, so that duplicates, replies and overlaps are common.
 pub type Id = Int where 0 <= it <= 11
@@ -119,6 +119,7 @@ fn Choices.keyword_of(self, label: Text) -> Text? {
     "Jünk" => "Junk_2"
     "Trash/Keep" => "Trash_Keep"
     "INBOX/Sent" => "INBOX_Sent"
+    "Category X" => "Category_X"
     "x.y" => if @keywords.has("x_y") { "x_y_2" } else { "x_y" }
     else => label
   }
@@ -390,10 +391,13 @@ fn usable_pins(box: [Mail], meanings: Map<Text, Text>, options: Options) -> (Tex
   (arguments, choices)
 }
 
+fn rename_arguments(renames: Map<Text, Text>) -> Text {
+  renames.map((key, name) => " --rename '{key}={name}'").join("")
+}
+
 fn run_on(export: [Mail], renames: Map<Text, Text>, arguments: Str) -> CommandResult {
-  rename_arguments = renames.map((key, name) => " --rename '{key}={name}'").join("")
   run_command(
-    "- -o out {arguments}{rename_arguments}",
+    "- -o out {arguments}{rename_arguments(renames)}",
     input: export.map(line => json.encode(line)).join("\n"),
   )
 }
@@ -465,4 +469,145 @@ pub fn check_against_model(samples: [Sample], options: Options) {
     expect is_in_bin == lines.all(line => line.id != filed.id or line.is_binned())
     expect not filed.keywords.has("Junk")
   }
+}
+
+pub table Mark | title: Str {
+  unread       | "Unread"
+  other_unread | "UNREAD"
+  opened       | "Opened"
+  archived     | "archived"
+  important    | "Important"
+  category     | "Category X"
+}
+
+// An entry of an mbox. Its sample's size picks its body, and `repeats` an earlier entry to repeat.
+pub data Posted { sample: Sample, marks: List<Mark>, has_id: Bool, has_cr: Bool, repeats: Id? }
+
+const bodies: List<Text> = ["", "Pay 10\n", "Pay 99\n", "\nFrom me\n>From you\n\n"]
+
+// A message, its fields, and the line ending that it and its entry have.
+data Letter { text: Text, id: Text?, links: List<Text>, labels: List<Text>, newline: Text }
+
+fn to_letter(posted: Posted) -> Letter {
+  mail = to_mail(posted.sample)
+  labels = mail.labels + posted.marks.first_items(2).map(mark => "{mark.title}")
+  links = mail.references.map(id => "<{id}@x>")
+  id: Text? = if posted.has_id { "<{mail.id}@x>" } else { none }
+  var text = "X-Gmail-Labels: {labels.join(",")}\n"
+  if id is some(own) { text.add("Message-ID: {own}\n") }
+  for link in links { text.add("In-Reply-To: {link}\n") }
+  text.add("\n{bodies[mail.size]}")
+  newline = if posted.has_cr { "\r\n" } else { "\n" }
+  Letter { text: text.replace("\n", newline), id, links, labels, newline }
+}
+
+fn Letter.entry(self) -> Text {
+  quoted = @text.replace("\n>From ", "\n>>From ").replace("\nFrom ", "\n>From ")
+  "From 1@xxx Mon Mar 02 09:01:00 +0000 2020{@newline}{quoted}{@newline}"
+}
+
+// Returns each distinct message, with its labels as they're spelled, and its text by its id.
+fn distinct_letters(letters: [Letter]) -> (List<Mail>, Map<Text, Text>) {
+  var export = List<Mail>(), texts = Map<Text, Text>()
+  for at, letter in letters {
+    if letters[..at].any(earlier => earlier.text == letter.text) { continue }
+    is_numbered = letter.id is none or letters[..at].any(earlier => earlier.id == letter.id)
+    id = "{letter.id else ""}{if is_numbered { "#{at + 1}" } else { "" }}"
+    texts[id] = letter.text
+    export.push(Mail {
+      id,
+      size: letter.text.size,
+      read: not letter.labels.any(name => key_of(name) == "unread"),
+      labels: letter.labels,
+      references: letter.links + if letter.id is some(own) { [own] } else { [] },
+    })
+  }
+
+  (export, texts)
+}
+
+// A file of mail as Dovecot would see it.
+type Stored = (Text, List<u8>, Text, List<Text>)
+
+fn directory_of(folder: Str) -> Text {
+  if folder == "INBOX" { "M" } else { "M/.{folder.replace("/", ".").replace("ü", "&APw-")}" }
+}
+
+fn expected_files(manifest: [Filed], texts: Map<Text, Text>) -> List<Stored> {
+  manifest.flat_map(filed => {
+    flags = [(filed.home == "Drafts", "D"), (filed.flagged, "F"), (filed.read, "S")]
+      .map(((is_set, letter)) => if is_set { "{letter}" } else { "" })
+      .join("")
+    (filed.copies + [filed.home]).map(
+      folder => (directory_of(folder), copy texts[filed.id].bytes, copy flags, copy filed.keywords)
+    )
+  })
+}
+
+fn delivered_files() -> List<Stored> {
+  var stored = List<Stored>()
+  for path, bytes in main_host().edit_disk(disk => copy disk.files) {
+    (directory, some(name)) = path.cut_text("/cur/") else continue
+    flags = name.cut_text(":2,").1 else panic("{name} has no flags")
+    expect flags.bytes.is_sorted()
+
+    index = read_file("{directory}/dovecot-keywords") else ""
+    keywords = flags.bytes.filter(letter => letter >= 'a').map(letter => {
+      named = index.lines().filter_map(line => line.strip_prefix("{letter - 'a'} "))
+      "{named[0]}"
+    })
+
+    stored.push(
+      (directory, bytes, flags.bytes.filter(letter => letter < 'a').utf8_lossy(), keywords.sorted())
+    )
+  }
+
+  stored
+}
+
+// Like `check_against_model`, but for an mbox, and it compares the Maildir too.
+pub fn check_mbox_against_model(drawn: [Posted], options: Options) {
+  Options { spare, limit, .. } = options
+  var letters = List<Letter>()
+  for at, posted in drawn {
+    letters.push(if posted.repeats is some(n) and n < at { letters[n] } else { to_letter(posted) })
+  }
+
+  (export, texts) = distinct_letters(letters)
+  renames = without_clashes(export, usable_renames(export, options))
+  meanings = meanings_of(export, renames)
+    .filter((_, label) => key_of(label) is not "unread" | "opened" | "archived")
+  box = export.map(mail => Mail {
+    ..mail,
+    labels: Set.of(mail.labels.filter_map(name => copy meanings.get(name))).keys(),
+  })
+
+  budget = box.sum(mail => mail.size) + spare * 20
+  var (pin_arguments, pinned) = usable_pins(box, meanings, options)
+  for label in labels_in(box) {
+    if label is "Important" | "Category X" and not pinned.pinned.has(label) {
+      pinned.pinned.push(label)
+      pinned.dropped.push(label)
+    }
+  }
+
+  write_file("mbox", letters.map(letter => letter.entry()).join(""))
+  arguments = "--budget {budget} --keywords {limit}{pin_arguments}{rename_arguments(renames)}"
+  run = run_command("mbox --maildir M -o out {arguments}")
+  expect run.exit_code == 0
+
+  choices = expected_choices(box, pinned, spare * 20, limit)
+  manifest = expected_manifest(box, choices, spare * 20)
+  saved = read_file("out") else panic("no manifest")
+  expect saved.lines().map(line => json.decode_strict<Filed>(line)) == manifest
+
+  files = expected_files(manifest, texts)
+  directories = Set.of(files.map(file => file.0)).keys()
+  expect delivered_files().sorted() == files.sorted()
+  expect (read_file("M/subscriptions") else panic("none")).lines().map(line => "M/.{line}").sorted()
+    == directories.filter(directory => directory != "M").sorted()
+  expect run.stdout
+    == expected_summary(box, manifest, choices, budget, limit)
+      + "Maildir   {files.size.with_noun("file")} in {directories.size.with_noun("folder")}\n\n"
+      + expected_table(box, manifest, choices)
 }
