@@ -5,7 +5,6 @@ import ./plans { Plan }
 import ./takeout { Original }
 
 // A file's name has a letter for each keyword.
-const letters = "abcdefghijklmnopqrstuvwxyz"
 pub const max_keywords = 26
 
 // A home or a copy. `folder` is as in the manifest.
@@ -14,8 +13,52 @@ pub data MailFile { id: Text, folder: Text, flags: Text }
 // Every folder gives `keywords` their letters in this order.
 pub data Layout { keywords: List<Text>, files: List<MailFile> }
 
+// Whether a file's flags give just the state that's in the manifest.
+spec fn are_flags_for(flags: [u8], entry: Entry, keywords: [Text]) -> Bool {
+  flags.has('D') == (entry.home == "Drafts")
+    and flags.has('F') == entry.flagged
+    and flags.has('S') == entry.read
+    and (every at, keyword in keywords {
+      (any flag in flags { flag == 97 + at }) == entry.keywords.has(keyword)
+    })
+    and every flag in flags { flag is 'D' | 'F' | 'S' or 97 <= flag < 97 + keywords.size }
+}
+
+spec fn MailFile.is_for(self, entry: Entry, keywords: [Text]) -> Bool {
+  @id == entry.id
+    and (@folder == entry.home or entry.copies.has(@folder))
+    and are_flags_for(@flags, entry, keywords)
+}
+
+spec fn has_file(files: [MailFile], id: Text, folder: Text) -> Bool {
+  any file in files { file.id == id and file.folder == folder }
+}
+
+spec fn is_filed(files: [MailFile], entry: Entry) -> Bool {
+  has_file(files, entry.id, entry.home)
+    and every folder in entry.copies { has_file(files, entry.id, folder) }
+}
+
 pub fn lay_out(plan: Plan) -> Layout {
   require plan.names.keywords.size <= max_keywords
+
+  // Each home and copy has a file with the planned state, and there's no other file.
+  claim every delivery in plan.deliveries {
+    any entry: Entry {
+      entry.describes(delivery, plan) and is_filed(result.files, entry)
+    }
+  }
+
+  claim every file in result.files {
+    any delivery in plan.deliveries {
+      any entry: Entry {
+        entry.describes(delivery, plan) and file.is_for(entry, result.keywords)
+      }
+    }
+  }
+
+  claim result.files.size == plan.deliveries.sum(delivery => 1 + delivery.copies.size)
+  claim every _, name in plan.names.keywords { result.keywords.has(name) }
 
   keywords = plan.names.keywords.values().sorted()
   var files = List<MailFile>()
@@ -27,6 +70,10 @@ pub fn lay_out(plan: Plan) -> Layout {
 }
 
 fn files_for(entry: Entry, keywords: [Text]) -> List<MailFile> {
+  require keywords.size <= max_keywords
+  claim result.size == 1 + entry.copies.size and is_filed(result, entry)
+  claim every file in result { file.is_for(entry, keywords) }
+
   flags = flags_for(entry, keywords)
   var folders: List<Text> = [entry.home]
   folders.extend(entry.copies)
@@ -34,12 +81,15 @@ fn files_for(entry: Entry, keywords: [Text]) -> List<MailFile> {
 }
 
 fn flags_for(entry: Entry, keywords: [Text]) -> Text {
+  require keywords.size <= max_keywords
+  claim are_flags_for(result, entry, keywords)
+
   var flags = ""
   if entry.home == "Drafts" { flags.push('D') }
   if entry.flagged { flags.push('F') }
   if entry.read { flags.push('S') }
   for at, keyword in keywords {
-    if entry.keywords.has(keyword) { flags.push(letters[at]) }
+    if entry.keywords.has(keyword) { flags.push('a' + u8(at)) }
   }
 
   flags

@@ -55,7 +55,8 @@ test "a draft has D even in its copy, but not in the trash" {
 
 test "the last keyword is z" {
   names = List.filled_by(max_keywords, at => "K{(25 - at).zero_pad(2)}").join(" ")
-  expect listing([mail("a", names)], names).last() == ".Archive/cur/0.M1.refolder:2,S{letters}"
+  expect listing([mail("a", names)], names).last()
+    == ".Archive/cur/0.M1.refolder:2,Sabcdefghijklmnopqrstuvwxyz"
 }
 
 expect modified_utf7("~peter/mail/台北/日本語") == "~peter/mail/&U,BTFw-/&ZeVnLIqe-"

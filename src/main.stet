@@ -43,6 +43,16 @@ claim before save_after(_, text, _) {
   text.size > 0 and last plans.make returned plan and manifest.lists(text, plan)
 }
 
+// The Maildir that's written is the one that was laid out for the plan.
+claim before write_tree(_, items, _, _) {
+  last plans.make returned plan
+    and last maildir.lay_out(given) returned layout
+    and identical(given, plan)
+    and last Layout.items(used, _) returned listed
+    and used == layout
+    and listed == items
+}
+
 claim never uses files except [files.read, save, save_after, write_tree]
 
 // Moves a mailbox with labels onto a server with folders.

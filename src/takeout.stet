@@ -15,6 +15,8 @@ pub data Original { at: Size, size: Size, date: Moment?, digest: Digest }
 
 // Returns none if what's now at that place is another message.
 pub fn Original.message_in(self, entry: [u8]) -> List<u8>? {
+  claim if result is some(bytes) { sha256.sha256(bytes) == @digest }
+
   bytes = mboxrd.message_of(entry)
   if sha256.sha256(bytes) == @digest { bytes } else { none }
 }
@@ -28,6 +30,17 @@ pub type Mailbox {
   entry_count: Size = 0,
   bytes_read: Size = 0,
 }
+  // No two messages share an id, so planning never merges them.
+  claim @listed.all_distinct(message => message.id)
+  claim every message in @listed { @originals.has(message.id) and message.has_each_label_once() }
+  // An entry is only passed over for a message that's listed.
+  claim every digest in @digests { @lists(digest) }
+
+spec fn Mailbox.lists(self, digest: Digest) -> Bool {
+  any message in @listed {
+    @originals.get(message.id) is some(first) and first.digest == digest
+  }
+}
 
 // `source` returns the next chunk of the mbox, or none at its end.
 pub fn parse<E>(edit spellings: Spellings, source: fn() -> List<u8>? fails E) -> Mailbox {
@@ -37,6 +50,11 @@ pub fn parse<E>(edit spellings: Spellings, source: fn() -> List<u8>? fails E) ->
 }
 
 fn Mailbox.add(edit self, entry: [u8], edit spellings: Spellings) {
+  // The entry's message is listed, and takes the place of no other.
+  claim @lists(sha256.sha256(mboxrd.message_of(entry)))
+  claim @listed.starts_with(old @listed)
+  claim every id, first in old @originals { @originals.get(id) == first }
+
   bytes = mboxrd.message_of(entry)
   digest = sha256.sha256(bytes)
   original = Original { at: @bytes_read, size: entry.size, date: mboxrd.date_of(entry), digest }
@@ -55,6 +73,7 @@ fn Mailbox.add(edit self, entry: [u8], edit spellings: Spellings) {
     id.add("#{@entry_count}")
   }
 
+  if @originals.has(id) { panic("no other entry has this number") }
   @originals[id] = original
   @listed.push(Message { id, size: bytes.size, is_read, labels, links })
 }
