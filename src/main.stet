@@ -282,11 +282,9 @@ fn open_for_delivery(options: Options, dir: Path) -> Mbox {
 
   no_mbox = UsageError { reason: "--maildir needs an mbox in a regular file, given by its name" }
   path = options.export.path() else fail no_mbox
-  file = file_details.open_regular_file(path) catch io.Error {
-    reason: :not_file | :is_folder,
-    ..,
-  } {
-    fail no_mbox
+  file = file_details.open_regular_file(path) catch e {
+    if e.reason is :not_file | :is_folder { fail no_mbox }
+    fail e
   }
 
   stamp = stamp_of(path) else fail mbox_changed()
@@ -384,6 +382,10 @@ fn run(options: Options) {
   // A refused run saves nothing. Once the save has begun, only a write can fail.
   claim if save called or save_after returned _ or write_tree returned _ {
     succeeds or fails io.Error
+  }
+
+  claim if save_after called or write_tree called {
+    succeeds or fails io.Error or fails DeliveryError
   }
 
   server = Server { budget: parse_budget(options.budget), keyword_limit: options.keywords }
