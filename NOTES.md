@@ -1,7 +1,7 @@
 # Notes
 
 ## Open questions
-None.
+- If the disk keeps failing after the Maildir has its name, should the run remove it? The ticket wants no DIR after a failure, but a removal that's cut short breaks rule 11. For now the whole Maildir stays, and the run says so.
 
 ## Rules that must always hold
 1. Every distinct message of mine has exactly one main home.
@@ -57,6 +57,6 @@ None.
 - A date on a `From ` line is in UTC unless it gives an offset. If it can't be read, the file has the time of the run.
 - The Maildir has one list of keywords, in order of name, so a letter means the same in every folder. Copies of a draft have its `D`.
 - The folder above the Maildir has to exist.
-- The mbox counts as changed if it's replaced, or if its size, its times or a delivered message's bytes change.
+- The mbox counts as changed if it's replaced, or if its size, its times or a delivered message's bytes change, until its last message has been copied. A run without `--maildir` doesn't check.
 - The manifest has to be outside the Maildir. If it can't be written, there's no Maildir either.
 - The Maildir gets its name just before the manifest does, and is then never removed. If the disk fails after that, the step is tried again, with a warning. If it fails again, that's no refusal, so the run exits with 2 and the whole Maildir stays.

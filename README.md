@@ -1,10 +1,43 @@
 # refolder
 
-Plans the move of a mailbox whose messages carry many labels onto a server with ordinary folders and a few keywords. It decides which labels become folders and which become keywords, keeps conversations together, and spends spare space on extra copies. It writes a delivery manifest for your import script to follow, and shows how completely each old label can still be found. It doesn't touch the mail or the server.
+Moves a mailbox whose messages carry many labels onto a server with ordinary folders and a few keywords. It decides which labels become folders and which become keywords, keeps conversations together, and spends spare space on extra copies. It shows how completely each old label can still be found, and delivers the mail to a Maildir for Dovecot, or writes a manifest for a script of yours to follow. It never changes the export.
+
+## The move, from start to end
+1. Export your mail with Google Takeout, and unpack the `.mbox` file from the archive. [demo/mail.mbox](demo/mail.mbox) stands in for it here.
+2. Build the command, and look at the plan. This writes nothing, so change the options until you like the report.
+
+       stet build -o tmp/refolder
+       tmp/refolder demo/mail.mbox --budget 622 --keywords 1
+
+3. Add `--maildir`, with a folder that doesn't exist yet. Run it as the user who will own the mail, since nobody else can read it.
+
+       tmp/refolder demo/mail.mbox --budget 622 --keywords 1 --maildir tmp/Maildir
+
+   That prints:
+
+       Mail      7 messages in 3 conversations
+       Split     1 conversation, by drafts, trash or spam
+       Keywords  1 of 1
+       Space     622 B of 622 B, with 79 B for 1 copy
+                 A budget of 721 bytes would fit every copy.
+       Maildir   8 files in 6 folders
+
+       Label         Becomes              Complete  Found  Missing  Copies  Guests  Discarded
+       Café          folder Café              100%      2        0       0       0          0
+       Drafts        folder Drafts            100%      1        0       0       0          0
+       Inbox         folder INBOX             100%      1        0       0       0          0
+       Receipts      keyword Receipts         100%      2        0       0       0          0
+       Sent          folder Sent               50%      1        1       1       0          0
+       Starred       flag \Flagged            100%      1        0       0       0          0
+       Trash         folder Trash             100%      1        0       0       0          0
+       Trips/Lisbon  folder Trips/Lisbon      100%      2        0       0       0          1
+
+4. Put the folder where Dovecot looks for your mail, such as `~/Maildir`, before you first log in. If you copy it, keep the files' times, as `rsync -a` does, since they're the dates of arrival. The setting is `mail_location = maildir:~/Maildir` in Dovecot 2.3, and `mail_driver = maildir` with `mail_path = ~/Maildir` in 2.4.
+5. Log in, and compare the folders with the report. Keep the mbox until you have.
 
 ## Running it
+The export can also be a list of messages in JSON Lines, which gives a plan but no Maildir:
 
-    stet build -o tmp/refolder
     tmp/refolder demo/export.jsonl --budget 1.2MB --keywords 1 -o tmp/manifest.jsonl
 
 That prints:
@@ -33,46 +66,71 @@ That prints:
 | `--budget SIZE` | The most that homes and copies may take together, such as `123456`, `500MB` or `20GiB`. Required. |
 | `--keywords N` | How many keywords the server offers. 5 by default. |
 | `-o FILE` | Where to write the manifest. Leave it out to see just the report. |
+| `--maildir DIR` | Deliver the mail to this new folder, with or without `-o`. It needs an mbox in a regular file that you name, and at most 26 keywords. |
 | `--as-folder LABEL`, `--as-keyword LABEL` | Choose what a label becomes. |
 | `--drop LABEL` | Spend nothing on a label, such as "All Mail". Its messages are still delivered. Mail with no other folder lives in Archive even if you drop that label. |
 | `--rename OLD=NEW` | Rename a label, or merge it into another. If your trash or spam label isn't in English, name it this way: `--rename Papierkorb=Trash`. |
 
-The options for labels can be repeated. It exits with 1 if the export has a bad line, no messages or an id with two sizes, or if the budget can't hold each message once. It exits with 2 for a wrong option, two labels for trash or for spam, or a file that can't be read or written. A refused run prints no report, and leaves the file named by `-o` as it was.
+The options for labels can be repeated. It exits with 1 if the export has a bad line, no messages or an id with two sizes, if an mbox has no X-Gmail-Labels, or if the budget can't hold each message once. It exits with 2 for a wrong option, two labels for trash or for spam, a file that can't be read or written, anything that exists at DIR, or an mbox that changes while it's delivered. A refused run prints no report, makes no Maildir, and leaves the file named by `-o` as it was.
 
 ## The export
-It has a JSON object on each line, as in [demo/export.jsonl](demo/export.jsonl). `-` reads it from standard input.
+`-` reads it from standard input.
+
+### An mbox
+An export that begins with `From ` is an mbox (mboxrd), with LF or CR LF. It may be larger than memory.
+- A message is the bytes between its `From ` line and the empty line that ends its entry, with one `>` of quoting undone. Content-Length is ignored. Entries that give the same bytes are one message, and all others differ.
+- Its id is its Message-ID. If it has none, or an earlier message took it, `#` and its entry's number are added, as in `<a@x>#7` or `#7`. Messages with one Message-ID share a conversation, and In-Reply-To and References give links.
+- Its labels are in its first X-Gmail-Labels field. It's unread just if it has the label Unread, or one that you rename to that.
+- After renames, Unread, Opened and Archived are no labels. Important and labels that begin with `Category ` are dropped, unless `--as-folder` or `--as-keyword` names them.
+
+### JSON Lines
+Any other export has a JSON object on each line, as in [demo/export.jsonl](demo/export.jsonl).
 
     {"id":"accept","size":4000,"read":true,"labels":["House","Sent"],"in_reply_to":"quote"}
 
 `id`, `size` (in bytes), `read` and `labels` are required. `in_reply_to` (an id) and `references` (a list of ids) are optional, and other fields are ignored. Lines with the same id and size are one message, with all their labels. If their read state or trash differs, you get a warning: the message is unread if any line says so, and is trash or spam only if every line says so. A draft in the trash or spam doesn't make a draft of a message that another line keeps. If an id's lines differ in size, even in trash, spam or drafts, the run is refused and names every such id, so that you can give the messages ids of their own.
 
-Trash and spam are known by their common English names, such as Bin, Deleted Items and Junk, even after `[Gmail]/`, `[Imap]/`, `INBOX/` or `INBOX.`. If two labels stand for trash after your renames, or two for spam, the run is refused with exit code 2, since one may be your own. Then `--rename Bin=Bins` keeps its mail, and `--rename Bin=Trash` bins it. A single such label is taken as trash or spam, with a warning unless it's called just Trash or Spam.
+### Trash and spam
+They're known by their common English names, such as Bin, Deleted Items and Junk, even after `[Gmail]/`, `[Imap]/`, `INBOX/` or `INBOX.`. If two labels stand for trash after your renames, or two for spam, the run is refused with exit code 2, since one may be your own. Then `--rename Bin=Bins` keeps its mail, and `--rename Bin=Trash` bins it. A single such label is taken as trash or spam, with a warning unless it's called just Trash or Spam.
 
 ## The manifest
 It has a line for each distinct message. Deliver the message to `home` and to each folder in `copies`, with the same read state, flag and keywords in all of them. Folder names are UTF-8, and nest with `/`.
 
     {"id":"accept","size":4000,"read":true,"flagged":false,"home":"House","copies":["Sent"],"keywords":[]}
 
+## The Maildir
+It's a Maildir++. INBOX is DIR itself, Trips/Lisbon is `DIR/.Trips.Lisbon`, and Café is `DIR/.Caf&AOk-`. Only INBOX and the folders that get mail are made, and `DIR/subscriptions` lists the latter.
+
+Each home and each copy is a file of its own in `cur`, whose time is the date on its first entry's `From ` line. Its name ends in `:2,`, then `D` for a draft, `F` if flagged, `S` if read, and a letter for each keyword, which the folder's `dovecot-keywords` explains.
+
+The Maildir is built in a hidden folder beside DIR, and only gets its name once all of it is on the disk.
+
 ## How it decides
 1. **Keywords** go to the labels that cut across others, and so save the most copies. A label that mostly stands alone stays a folder, unless space is short and a keyword is left over. Leftover keywords are spent only until every copy fits. Inbox, Sent, Drafts, Archive, Trash and Spam stay folders, and Starred becomes the `\Flagged` flag, which uses no keyword.
 2. **Homes.** A conversation lives in the folder that most of its messages are labeled with, or in Archive if there's none. It lives in Sent only if you sent all of it. Trash, spam and drafts stay in their own folders, and have no say in where the rest goes.
 3. **Copies** put messages into their other labels' folders while there's room. Those that raise a label's percentage most for their bytes come first. Trash and spam are never copied.
 
-These choices are greedy, so the plan may not be the best possible one. A million messages take about 5 seconds and 1 GB of memory.
+These choices are greedy, so the plan may not be the best possible one. A million messages take about 5 seconds and 1 GB of memory to plan from JSON Lines. An mbox of 10 GB with 200,000 messages took 14 seconds to plan, and a minute and 0.3 GB to deliver.
 
 ## Limits
 - A lone label of your own called Bin or Junk is only warned about. Rename it, or its mail is filed as trash or spam.
 - Other names of trash and spam, such as Deleted, Bulk or Papierkorb, need `--rename`. Until then they're ordinary labels, whose mail can follow its conversation into the inbox.
-- Two messages with one id and one size count as one.
-- An export that's cut off at the end of a line can't be noticed. Check the report's count of messages.
+- In JSON Lines, two messages with one id and one size count as one.
+- A cut-off mbox can't be noticed, and nor can JSON Lines that are cut off at the end of a line. Check the report's count of messages.
+- An export in another language needs renames, such as `--rename Ungelesen=Unread`. Without that one, all your mail counts as read. Look in the report for the other names of Gmail's labels, such as Posteingang, Geöffnet and Wichtig.
+- Memory has to hold the largest message twice, and about 1 kB for each of the others.
+- If the run is killed, as by Ctrl-C or a power cut, the hidden folder `.partial-tree-of-NAME` stays beside DIR, with some of your mail. Only you can read it, and the next delivery to DIR removes it.
+- A kill or a failing disk at the very end can leave the whole Maildir with the old manifest. Run the command again without `--maildir` to get the new one.
+- A folder whose name is too long for the disk, or begins with `partial-tree-`, can't be written. Rename its label.
 
 ## What's proved and what's tested
-The proofs start from the export's lines, once each has been decoded and its labels recognized. They end at the text of the manifest and the cells of the report's table. They cover every run that finishes, and rely on the claims of Stet's libraries.
+The proofs start from the export's lines, once each has been decoded and its labels recognized. For an mbox, each distinct message counts as a line. They end at the text of the manifest, the list of the Maildir's mail files and the cells of the report's table. They cover every run that finishes, and rely on the claims of Stet's libraries.
 
 **Messages**
 - No line is skipped unless it's blank. Each id is planned exactly once, with one main home, and no other id is.
 - Lines of different sizes are never planned as one message. The ids that are found for the refusal are exactly those whose lines differ in size.
 - A message is read exactly when all its lines say so. It has the size that they all give, and just their labels and reply links. If one of its lines is outside trash and spam, it loses those two labels, and Drafts too unless such a line has it.
+- Once an mbox's entry has been cut out, a message with the SHA-256 of its bytes is listed, and stays listed under an id that no other has. That a numbered id is free is checked on every call. Two messages with one SHA-256 would count as one, but no such pair is known.
 
 **Homes and copies**
 - A message lives in trash or spam exactly when all its own lines have one of those labels. It lives in Drafts exactly when one of its lines is a draft that's not in trash or spam.
@@ -86,12 +144,18 @@ The proofs start from the export's lines, once each has been decoded and its lab
 - The manifest uses no more keywords than the server offers.
 
 **The manifest and the report**
-- The only thing that's saved is the plan's whole manifest, which has one line for each message. A line reads back with the planned id, size, read state, flag, home, copies and keywords.
+- Apart from the Maildir, the only thing that's saved is the plan's whole manifest, which has one line for each message. A line reads back with the planned id, size, read state, flag, home, copies and keywords.
 - An empty manifest is never saved. A run that's refused for its export, its options or its budget saves nothing.
 - Each label of a planned message has a row, whose Complete, Found, Missing, Copies, Guests and Discarded are right. A message counts as found only if its line in the manifest puts it under that label. A row says 100% only if nothing is missing.
 
+**The Maildir**
+- The list of files to write has one for each home and each copy in the plan, and no other. Each has just the planned draft mark, flag, read state and keywords.
+
 **Only tested**
 - Decoding the lines, of which the proofs only check that each gives one message.
+- Cutting an mbox into messages, reading their ids, links, labels, read state and dates, and setting Gmail's own labels aside.
+- Turning the list of files into the Maildir: its paths, modes, times, `subscriptions` and `dovecot-keywords`, and that each file gets its message's bytes. Those are checked against the message's SHA-256 every time that they're copied.
+- That the Maildir is whole or absent, that a failed delivery leaves the manifest as it was, and that a change to the mbox is noticed.
 - Reading the options, and passing your choices for labels on to planning.
 - Which label a spelling or a rename stands for. That includes recognizing the names of trash and spam, and refusing two labels for either.
 - Which homes, keywords and copies are picked among those that the rules allow. A plan with no keywords or copies, and every conversation in Archive, would satisfy the proofs. So it's only tested that leftover keywords stop once the copies fit.
@@ -99,4 +163,4 @@ The proofs start from the export's lines, once each has been decoded and its lab
 - The lines above the report's table, its Becomes column, its order and its layout, that it's printed, the warnings, and each refusal's words and exit code.
 - That the manifest's text reaches the file that you named, whole or not at all, and never replaces the export.
 
-The tests compare the whole manifest and report with a slow model, on generated mailboxes with generated options and labels that need respelling. They also cut the power as the command saves, and run it on 100,000 messages. It isn't proved that the command never panics: some indexes and counts are checked as it runs.
+The tests compare the whole manifest, report and Maildir with a slow model, on generated mailboxes with generated options and labels that need respelling. They also cut the power, fail the disk and change the mbox as the command writes. They plan 100,000 messages, and deliver 5,000 to a real disk. No test runs Dovecot itself. It isn't proved that the command never panics: some indexes and counts are checked as it runs.
