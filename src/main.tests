@@ -929,3 +929,24 @@ test "an mbox's Maildir, manifest and report match a slow model" (
 ) with scenarios {
   with_tool(() => check_mbox_against_model([first] + others, options))
 }
+
+test "a manifest that can't take its name at the very end leaves a whole Maildir, and says so"
+    with scenarios {
+  with_pair(() => {
+    expect run_command("mail --budget 1kB --maildir whole").exit_code == 0
+    (run, was_blocked) = sim.pause_at_file_operation(
+      each(1..=250),
+      1m,
+      () => run_command("mail --budget 1kB --maildir M -o late"),
+      _ => {
+        if not has_folder("M") or read_file("late") is not none { return false }
+        write_file("late/file", "")
+        true
+      },
+    )
+
+    expect files_in("M") == files_in("whole")
+    expect run.exit_code == if was_blocked == true { 2 } else { 0 }
+    expect run.stderr.contains("the Maildir is whole") == (was_blocked == true)
+  })
+}
