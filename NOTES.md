@@ -1,7 +1,7 @@
 # Notes
 
 ## Open questions
-- If the disk keeps failing after the Maildir has its name, should the run remove it? The ticket wants no DIR after a failure, but a removal that's cut short breaks rule 11. For now the whole Maildir stays, and the run says so.
+- What should happen if the copies for `--complete` don't fit the budget? The ticket wants them made whatever their size, but that would break rule 3, and leaving some out would break rule 13. For now the run is refused with exit code 1, and gives the budget that it needs.
 
 ## Rules that must always hold
 1. Every distinct message of mine has exactly one main home.
@@ -16,6 +16,7 @@
 10. A refused run never changes my manifest.
 11. The Maildir is whole or absent, even after a power cut: each message is there byte for byte, in just the folders and with just the state that the plan gives it.
 12. Messages of an mbox that differ in any byte are never taken for one.
+13. A label that I name with `--complete` has no message missing from its folder. Trash and spam count as discarded, not as missing.
 
 ## Other rules
 - The export is an mbox if it begins with `From `, and otherwise JSON Lines. Where lines of one message disagree, the side that loses least wins: unread over read, and kept over trash or spam.
@@ -34,8 +35,9 @@
 - If Archive is dropped or made a keyword, it's still the home of mail with no other folder. The label then wins no conversation and gets no copies. Its row in the report says what it became, and still counts the mail that lives there.
 - A tie between homes or between keywords goes to the rarer label, and then to the first by name. A tie between copies goes by id, and then by label.
 - A keyword is first worth the copies that it saves, less its messages that it leaves with no folder. If the copies then don't all fit, leftover keywords go by the copies saved alone, and only until every copy that's still wanted fits.
-- A copy that doesn't fit is passed over for later ones that do.
-- A budget that can't hold each message once is refused, with the number of bytes that's needed.
+- The copies for `--complete` come first, drafts included. Any other copy that doesn't fit is passed over for later ones that do.
+- A budget that can't hold each message once, and the copies for `--complete`, is refused with the least number of bytes that would do. That's judged after leftover keywords are spent, since they can move a conversation into a complete label's folder.
+- `--complete` names a label, and chooses homes and keywords, just as `--as-folder` does. So no conversation is moved to make the complete copies fit, Starred is refused, and Trash, Spam and Drafts are accepted and change nothing.
 - The budget counts the export's sizes, and none of the server's overhead. kB, MB and GB are powers of 1,000, and KiB, MiB and GiB of 1,024.
 - A label is named by itself, and a folder's name is never cut, though a server may refuse a very long one. So `work/Tax` isn't put under `Work`, `Inbox/Tax` isn't respelled to `INBOX/Tax`, and if `a.b` has to become `a_b_2`, then `a.b/c` lands under the other label's `a_b`.
 - In a folder's name, `_` replaces `. * % \ "`, control characters, a leading `#` or `~`, and an empty level.
@@ -44,7 +46,7 @@
 - Names that clash get `_2`, `_3` and so on.
 - Trash, Spam, Drafts and Starred can't be given another role. An option that names a label which no message has is refused.
 - A rename goes by the export's spelling, so `--rename Sent=Mine` doesn't match `[Gmail]/Sent Mail`. It doesn't rename the labels nested under it.
-- Renames don't chain, so two labels can trade names. They apply to the labels in `--as-folder`, `--as-keyword` and `--drop` too.
+- Renames don't chain, so two labels can trade names. They apply to the labels in `--as-folder`, `--complete`, `--as-keyword` and `--drop` too.
 - Percentages round down, so 100% means that nothing is missing.
 - The manifest is in the export's order. It has to be a regular file, and not the export itself.
 - The manifest is saved before the report is printed. A report that can't be printed is no refusal, so that run fails with the new manifest in place.
