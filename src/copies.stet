@@ -4,11 +4,7 @@ import ./labels { Label }
 import ./messages { LabelSizes }
 import ./roles { Roles }
 
-pub data Usage {
-  home_bytes: Size,
-  total_bytes: Size,
-  ideal_bytes: i128,  // The total if every copy that's wanted were made.
-}
+pub data Usage { home_bytes: Size, total_bytes: Size, ideal_bytes: i128 }
 
 pub fn Usage.is_short(self) -> Bool { @ideal_bytes > @total_bytes }
 
@@ -16,6 +12,20 @@ pub data BudgetTooSmall { needed: i128 }
 
 // A folder that lacks the message at a position.
 data Gap { at: Size, folder: Label, cost: i128 }
+
+// Whether one of a message's labels needs a copy to show it. Trash and spam aren't copied, since
+// that would bring them back.
+fn wants_copy(delivery: Delivery, label: Label, roles: Roles) -> Bool {
+  label != delivery.home and roles.role(label) is :folder and not delivery.message.is_discarded()
+}
+
+// The total if every copy that's wanted were made.
+pub fn ideal_bytes(planned: [Delivery], roles: Roles) -> i128 {
+  planned.sum(delivery => {
+    wanted = delivery.message.labels.count(label => wants_copy(delivery, label, roles))
+    i128(delivery.message.size) * (1 + wanted)
+  })
+}
 
 pub fn add(edit planned: List<Delivery>, roles: Roles, sizes: LabelSizes, budget: Size) -> Usage {
   proved require every delivery in planned { delivery.copies.is_empty() }
@@ -46,8 +56,7 @@ pub fn add(edit planned: List<Delivery>, roles: Roles, sizes: LabelSizes, budget
     planned[gap.at].copies.push(gap.folder)
   }
 
-  ideal_bytes = needed + wanted.sum(gap => i128(planned[gap.at].message.size))
-  Usage { home_bytes, total_bytes, ideal_bytes }
+  Usage { home_bytes, total_bytes, ideal_bytes: ideal_bytes(planned, roles) }
 }
 
 pub spec fn only_copies_differ(a: [Delivery], b: [Delivery]) -> Bool {
@@ -56,7 +65,7 @@ pub spec fn only_copies_differ(a: [Delivery], b: [Delivery]) -> Bool {
 }
 
 // Returns first the gaps that raise a label's percentage most for their bytes, so that a huge label
-// can't starve a small one. Trash and spam aren't copied, since that would bring them back.
+// can't starve a small one.
 fn gaps(planned: [Delivery], roles: Roles, sizes: LabelSizes) -> List<Gap> {
   proved require every delivery in planned { delivery.message.has_each_label_once() }
   claim result.all_distinct(gap => (gap.at, gap.folder))
@@ -67,13 +76,12 @@ fn gaps(planned: [Delivery], roles: Roles, sizes: LabelSizes) -> List<Gap> {
   var found = List<Gap>()
   for at, delivery in planned {
     message = delivery.message
-    if message.is_discarded() { continue }
     for done, folder in message.labels {
       invariant every gap in found {
         gap.at < at or (gap.at == at and message.labels[..done].has(gap.folder))
       }
 
-      if folder == delivery.home or roles.role(folder) is not :folder { continue }
+      if not wants_copy(delivery, folder, roles) { continue }
       found.push(Gap { at, folder, cost: i128(message.size) * sizes[folder].count })
     }
   }

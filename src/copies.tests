@@ -37,3 +37,13 @@ test "sizes that add up to more than 64 bits are refused like any others" {
   everything = List.filled(256, mail("a", "", size: 1 << 56))
   expect copies_of(everything, 1 << 56) fails BudgetTooSmall { .. }
 }
+
+test "the ideal size counts each home, and each copy that's wanted" {
+  planned = [
+    Delivery { message: mail("a", "Home A B Starred", size: 100), home: label("Home") },
+    Delivery { message: mail("b", "A", size: 10), home: label("Home") },
+    Delivery { message: mail("c", "Trash A", size: 1), home: :trash },
+  ]
+  expect ideal_bytes(planned, Roles {}) == 321
+  expect ideal_bytes(planned, Roles { keywords: Set.of(label_list("A")) }) == 211
+}

@@ -96,16 +96,15 @@ pub fn make(listed: [Message], server: Server, pins: Roles = Roles {}) -> Plan {
   var roles = pins
   keywords.choose(edit roles, grouped.all, sizes, server.keyword_limit, :keep_folders)
   var planned = send_home(merged, grouped, roles, sizes)
-  var usage = copies.add(edit planned, roles, sizes, server.budget)
 
   // When space is short, finding a label's mail matters more than keeping it as a folder.
-  if usage.is_short() and roles.keywords.size < server.keyword_limit {
-    excess = usage.ideal_bytes - server.budget
+  excess = copies.ideal_bytes(planned, roles) - server.budget
+  if excess > 0 and roles.keywords.size < server.keyword_limit {
     keywords.choose(edit roles, grouped.all, sizes, server.keyword_limit, :save_bytes(excess))
     planned = send_home(merged, grouped, roles, sizes)
-    usage = copies.add(edit planned, roles, sizes, server.budget)
   }
 
+  usage = copies.add(edit planned, roles, sizes, server.budget)
   used = messages.used_labels(merged).keys()
   prove every delivery in planned {
     every label in delivery.message.labels { used.has(label) }
