@@ -68,10 +68,11 @@ That prints:
 | `-o FILE` | Where to write the manifest. Leave it out to see just the report. |
 | `--maildir DIR` | Deliver the mail to this new folder, with or without `-o`. It needs an mbox in a regular file that you name, and at most 26 keywords. |
 | `--as-folder LABEL`, `--as-keyword LABEL` | Choose what a label becomes. |
+| `--complete LABEL` | Make a label a folder, as `--as-folder` does, and leave none of its mail missing. Its copies come first, whatever their size, and other labels share the room that's left. If they don't fit, the run is refused, and gives the budget that it needs. |
 | `--drop LABEL` | Spend nothing on a label, such as "All Mail". Its messages are still delivered. Mail with no other folder lives in Archive even if you drop that label. |
 | `--rename OLD=NEW` | Rename a label, or merge it into another. If your trash or spam label isn't in English, name it this way: `--rename Papierkorb=Trash`. |
 
-The options for labels can be repeated. It exits with 1 if the export has a bad line, no messages or an id with two sizes, if an mbox has no X-Gmail-Labels, or if the budget can't hold each message once. It exits with 2 for a wrong option, two labels for trash or for spam, a file that can't be read or written, anything that exists at DIR, or an mbox that changes while it's delivered. A refused run prints no report, makes no Maildir, and leaves the file named by `-o` as it was.
+The options for labels can be repeated. It exits with 1 if the export has a bad line, no messages or an id with two sizes, if an mbox has no X-Gmail-Labels, or if the budget can't hold each message once and the copies for `--complete`. It exits with 2 for a wrong option, two labels for trash or for spam, a file that can't be read or written, anything that exists at DIR, or an mbox that changes while it's delivered. A refused run prints no report, makes no Maildir, and leaves the file named by `-o` as it was.
 
 ## The export
 `-` reads it from standard input.
@@ -81,7 +82,7 @@ An export that begins with `From ` is an mbox (mboxrd), with LF or CR LF. It may
 - A message is the bytes between its `From ` line and the empty line that ends its entry, with one `>` of quoting undone. Content-Length is ignored. Entries that give the same bytes are one message, and all others differ.
 - Its id is its Message-ID. If it has none, or an earlier message took it, `#` and its entry's number are added, as in `<a@x>#7` or `#7`. Messages with one Message-ID share a conversation, and In-Reply-To and References give links.
 - Its labels are in its first X-Gmail-Labels field. It's unread just if it has the label Unread, or one that you rename to that.
-- After renames, Unread, Opened and Archived are no labels. Important and labels that begin with `Category ` are dropped, unless `--as-folder` or `--as-keyword` names them.
+- After renames, Unread, Opened and Archived are no labels. Important and labels that begin with `Category ` are dropped, unless `--as-folder`, `--complete` or `--as-keyword` names them.
 
 ### JSON Lines
 Any other export has a JSON object on each line, as in [demo/export.jsonl](demo/export.jsonl).
@@ -108,7 +109,7 @@ The Maildir is built in a hidden folder beside DIR, and only gets its name once 
 ## How it decides
 1. **Keywords** go to the labels that cut across others, and so save the most copies. A label that mostly stands alone stays a folder, unless space is short and a keyword is left over. Leftover keywords are spent only until every copy fits. Inbox, Sent, Drafts, Archive, Trash and Spam stay folders, and Starred becomes the `\Flagged` flag, which uses no keyword.
 2. **Homes.** A conversation lives in the folder that most of its messages are labeled with, or in Archive if there's none. It lives in Sent only if you sent all of it. Trash, spam and drafts stay in their own folders, and have no say in where the rest goes.
-3. **Copies** put messages into their other labels' folders while there's room. Those that raise a label's percentage most for their bytes come first. Trash and spam are never copied.
+3. **Copies** put messages into their other labels' folders while there's room. Those for `--complete` are all made first. Next come those that raise a label's percentage most for their bytes, so a label tends to miss its largest messages. Trash and spam are never copied.
 
 These choices are greedy, so the plan may not be the best possible one. A million messages take about 5 seconds and 1 GB of memory to plan from JSON Lines. An mbox of 10 GB with 200,000 messages took 14 seconds to plan, and a minute and 0.3 GB to deliver.
 

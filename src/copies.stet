@@ -1,5 +1,5 @@
 // Spends the space that the main homes leave on extra copies.
-import ./deliveries { Delivery, stored_bytes }
+import ./deliveries { Delivery, required_bytes, stored_bytes }
 import ./labels { Label }
 import ./messages { LabelSizes }
 import ./roles { Roles }
@@ -8,7 +8,8 @@ pub data Usage { home_bytes: Size, total_bytes: Size, ideal_bytes: i128 }
 
 pub fn Usage.is_short(self) -> Bool { @ideal_bytes > @total_bytes }
 
-pub data BudgetTooSmall { needed: i128 }
+// `needed` is the homes together with the copies for complete labels.
+pub data BudgetTooSmall { home_bytes: i128, needed: i128 }
 
 // A folder that lacks the message at a position.
 data Gap { at: Size, folder: Label, cost: i128 }
@@ -30,7 +31,7 @@ pub fn ideal_bytes(planned: [Delivery], roles: Roles) -> i128 {
 pub fn add(edit planned: List<Delivery>, roles: Roles, sizes: LabelSizes, budget: Size) -> Usage {
   proved require every delivery in planned { delivery.copies.is_empty() }
   proved require every delivery in planned { delivery.message.has_each_label_once() }
-  claim fails == (stored_bytes(old planned) > budget)
+  claim fails == (required_bytes(old planned, roles) > budget)
   claim if succeeds {
     result.total_bytes == stored_bytes(planned) and result.total_bytes <= budget
   }
@@ -38,12 +39,14 @@ pub fn add(edit planned: List<Delivery>, roles: Roles, sizes: LabelSizes, budget
   claim only_copies_differ(planned, old planned)
   claim every delivery in planned { delivery.has_fitting_copies(roles) }
 
-  needed = planned.sum(delivery => i128(delivery.message.size))
-  if needed > budget { fail BudgetTooSmall { needed } }
+  // Neither a complete label nor the budget may give way to the other.
+  for edit delivery in planned { delivery.copies = required_copies(delivery, roles) }
+  home_bytes = planned.sum(delivery => i128(delivery.message.size))
+  needed = planned.sum(delivery => i128(delivery.message.size) * (1 + delivery.copies.size))
+  if needed > budget { fail BudgetTooSmall { home_bytes, needed } }
 
-  home_bytes = Size(needed)
   wanted = gaps(planned, roles, sizes)
-  var total_bytes = home_bytes
+  var total_bytes = Size(needed)
   for done, gap in wanted {
     invariant only_copies_differ(planned, old planned)
     invariant every i in done..wanted.size {
@@ -56,7 +59,13 @@ pub fn add(edit planned: List<Delivery>, roles: Roles, sizes: LabelSizes, budget
     planned[gap.at].copies.push(gap.folder)
   }
 
-  Usage { home_bytes, total_bytes, ideal_bytes: ideal_bytes(planned, roles) }
+  Usage { home_bytes: Size(home_bytes), total_bytes, ideal_bytes: ideal_bytes(planned, roles) }
+}
+
+fn required_copies(delivery: Delivery, roles: Roles) -> List<Label> {
+  delivery.message.labels.filter(
+    label => roles.complete.has(label) and wants_copy(delivery, label, roles)
+  )
 }
 
 pub spec fn only_copies_differ(a: [Delivery], b: [Delivery]) -> Bool {
@@ -81,7 +90,7 @@ fn gaps(planned: [Delivery], roles: Roles, sizes: LabelSizes) -> List<Gap> {
         gap.at < at or (gap.at == at and message.labels[..done].has(gap.folder))
       }
 
-      if not wants_copy(delivery, folder, roles) { continue }
+      if delivery.copies.has(folder) or not wants_copy(delivery, folder, roles) { continue }
       found.push(Gap { at, folder, cost: i128(message.size) * sizes[folder].count })
     }
   }

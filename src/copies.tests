@@ -11,7 +11,7 @@ fn copies_of(everything: [Message], budget: Size, home: Str = "Home") -> List<Te
 
 test "copies may fill the budget to the last byte, and no further" {
   everything = [mail("a", "Home A B", size: 10)]
-  expect copies_of(everything, 9) fails BudgetTooSmall { needed: 10 }
+  expect copies_of(everything, 9) fails BudgetTooSmall { home_bytes: 10, needed: 10 }
   expect copies_of(everything, each(10, 19)) == [""]
   expect copies_of(everything, each(20, 29)) == ["A"]
   expect copies_of(everything, each(30, 999)) == ["A B"]

@@ -9,6 +9,16 @@ pub spec fn stored_bytes(deliveries: [Delivery]) -> Int {
   deliveries.sum(delivery => delivery.message.size * (1 + delivery.copies.size))
 }
 
+// The size of each message at home, and again in each complete label's folder that isn't its home.
+pub spec fn required_bytes(deliveries: [Delivery], roles: Roles) -> Int {
+  deliveries.sum(delivery => {
+    copy_count = delivery.message.labels.count(
+      label => roles.complete.has(label) and delivery.may_copy_to(label, roles)
+    )
+    delivery.message.size * (1 + copy_count)
+  })
+}
+
 pub spec fn Delivery.may_copy_to(self, folder: Label, roles: Roles) -> Bool {
   @message.labels.has(folder)
     and roles.role(folder) is :folder

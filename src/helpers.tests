@@ -40,6 +40,14 @@ pub fn size_refusal(ids: [Text]) -> CommandResult {
   refusal(1, "lines with one id differ in size, so give each message its own id: {quoted}")
 }
 
+pub fn completeness_refusal(home_bytes: Int, needed: Int) -> CommandResult {
+  refusal(
+    1,
+    "the budget is too small: the mail needs {home_bytes} bytes before any copies, "
+      + "and {needed} bytes with those for --complete",
+  )
+}
+
 pub fn guess_warning(name: Str, title: Str) -> Text {
   "refolder: warning: read the label \"{name}\" as {title}; if it's your own, use --rename\n"
 }

@@ -63,6 +63,7 @@ data Options {
   manifest: cli.File?,  // write the delivery manifest here
   maildir: cli.File?,  // deliver an mbox's mail to this new Maildir
   as_folder: List<Text>,  // make this label a folder
+  complete: List<Text>,  // make this label a folder with all its mail, before other copies
   as_keyword: List<Text>,  // make this label a keyword
   drop: List<Text>,  // spend no folder, keyword or space on this label
   rename: List<(Text, Text)>,  // read the label OLD as NEW, as in Papierkorb=Trash
@@ -74,6 +75,7 @@ Options is cli.Cli {
   manifest as "-o --manifest FILE",
   maildir as "--maildir DIR",
   as_folder as "--as-folder LABEL",
+  complete as "--complete LABEL",
   as_keyword as "--as-keyword LABEL",
   drop as "--drop LABEL",
   rename as "--rename OLD=NEW"
@@ -199,15 +201,17 @@ fn quoted_list(names: [Text]) -> Text { names.map(name => "\"{name}\"").join(", 
 
 fn pinned_roles(options: Options, used: Set<Label>, edit spellings: Spellings) -> Roles {
   var pins = Roles {}
-  for (role, names) in [
-    (Role.folder, options.as_folder),
-    (Role.keyword, options.as_keyword),
-    (Role.dropped, options.drop),
+  for (role, names, is_complete) in [
+    (Role.folder, options.as_folder, false),
+    (Role.folder, options.complete, true),
+    (Role.keyword, options.as_keyword, false),
+    (Role.dropped, options.drop, false),
   ] {
     for name in names {
       label = spellings.resolve(name)
       if not used.has(label) { fail unknown_label(name) }
       pins.pin(label, role) catch e { fail UsageError { reason: "\"{name}\" {e.reason}" } }
+      if is_complete { pins.complete.add(label) }
     }
   }
 
@@ -412,6 +416,12 @@ fn run(options: Options) {
   io.with_stdout(add => add(report.render(plan, server, layout)))
 }
 
+fn describe_shortage(short: copies.BudgetTooSmall) -> Text {
+  reason = "the budget is too small: the mail needs {short.home_bytes} bytes before any copies"
+  if short.needed == short.home_bytes { return reason }
+  "{reason}, and {short.needed} bytes with those for --complete"
+}
+
 // Prints the message on standard error, with any control characters escaped, and returns the code.
 fn report_error(exit_code: u8, message: Str) -> u8 {
   io.report(exit_code, "refolder: {system.unquoted_line(message)}")
@@ -423,10 +433,7 @@ fn main() -> u8 {
     return match e {
       export.InvalidLine(line) => report_error(1, "line {line.number}: {line.reason}")
       ExportError(refusal) => report_error(1, refusal.reason)
-      copies.BudgetTooSmall(short) => report_error(
-        1,
-        "the budget is too small: the mail needs {short.needed} bytes before any copies",
-      )
+      copies.BudgetTooSmall(short) => report_error(1, describe_shortage(short))
       UsageError(refusal) => report_error(2, refusal.reason)
       DeliveryError(refusal) => report_error(2, refusal.reason)
       io.Error(failure) => report_error(2, "{failure}")

@@ -44,8 +44,10 @@ pub fn make(listed: [Message], server: Server, pins: Roles = Roles {}) -> Plan {
   proved require every listing in listed { listing.has_each_label_once() }
   proved require messages.has_one_size_per_id(listed)
 
-  // It's refused only if the budget can't hold each message once.
-  claim fails == (messages.merge_duplicates(listed).sum(message => message.size) > server.budget)
+  // With no complete label, it's refused only if the budget can't hold each message once.
+  claim if pins.complete.is_empty() {
+    fails == (messages.merge_duplicates(listed).sum(message => message.size) > server.budget)
+  }
 
   // Every distinct message is delivered as its lines describe it, and nothing else is.
   claim if succeeds {
@@ -104,6 +106,7 @@ pub fn make(listed: [Message], server: Server, pins: Roles = Roles {}) -> Plan {
     planned = send_home(merged, grouped, roles, sizes)
   }
 
+  // Those keywords can move homes, so only now is it known whether the complete labels fit.
   usage = copies.add(edit planned, roles, sizes, server.budget)
   used = messages.used_labels(merged).keys()
   prove every delivery in planned {

@@ -7,7 +7,8 @@ pub type Role = folder | keyword | flag | dropped
 pub data Roles {
   keywords: Set<Label> = Set(),
   dropped: Set<Label> = Set(),
-  pinned: Set<Label> = Set(),  // The labels whose role the user chose.
+  pinned: Set<Label> = Set(),    // The labels whose role the user chose.
+  complete: Set<Label> = Set(),  // The pinned folders that may not miss a message.
 }
 
 pub fn Roles.role(self, label: Label) -> Role {
