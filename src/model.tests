@@ -4,6 +4,7 @@ import json { Json }
 import printf
 import unicode
 import server/scenarios { CommandResult, main_host, read_file, run_command, write_file }
+import ./helpers { completeness_refusal }
 
 // There are few ids and labels, so that duplicates, replies and overlaps are common.
 pub type Id = Int where 0 <= it <= 11
@@ -47,6 +48,7 @@ pub data Sample { id: Id, size: Small, is_read: Bool, tags: List<Tag>, shelf: Sh
 
 pub table Pin | option: Str {
   folder      | "--as-folder"
+  complete    | "--complete"
   keyword     | "--as-keyword"
   drop        | "--drop"
 }
@@ -61,6 +63,7 @@ data Choices {
   pinned: List<Text> = [],
   keywords: List<Text> = [],
   dropped: List<Text> = [],
+  complete: List<Text> = [],
 }
 
 fn Choices.is_folder(self, label: Text) -> Bool {
@@ -247,14 +250,23 @@ fn expected_choices(box: [Mail], pinned: Choices, spare: Int, limit: Int) -> Cho
   with_more_keywords(box, with_more_keywords(box, pinned, limit, none), limit, spare)
 }
 
+fn bytes_of_complete_copies(box: [Mail], choices: Choices) -> Int {
+  box.sum(
+    mail => mail.size
+      * folders_lacking(box, mail, choices).count(label => choices.complete.has(label))
+  )
+}
+
 fn expected_manifest(box: [Mail], choices: Choices, spare: Int) -> List<Filed> {
   wanted = box.flat_map(
     mail => folders_lacking(box, mail, choices)
       .map(label => (mail.size * popularity(box, label), "{mail.id}", "{label}", mail.size))
   )
+  first = wanted.filter(each => choices.complete.has(each.2))
+  others = wanted.filter(each => not choices.complete.has(each.2))
   var left = spare, made = List<(Text, Text)>()
-  for (_, id, label, size) in wanted.sorted() {
-    if size > left { continue }
+  for (_, id, label, size) in first + others.sorted() {
+    if size > left and not choices.complete.has(label) { continue }
     left -= size
     made.push((id, choices.folder(label)))
   }
@@ -380,11 +392,13 @@ fn usable_pins(box: [Mail], meanings: Map<Text, Text>, options: Options) -> (Tex
   for (position, pin) in options.pins.first_items(min(3, spellings.size)) {
     spelling = spellings[position % spellings.size]
     label = meanings[spelling]
-    if choices.pinned.has(label) { continue }
+    stays_folder = pin is :folder | :complete and choices.is_folder(label)
+    if choices.pinned.has(label) and not stays_folder { continue }
     if pin is :keyword and choices.keywords.size == options.limit { continue }
     arguments.add(" {pin.option} '{spelling}'")
     choices.pinned.push(label)
     if pin is :keyword { choices.keywords.push(label) }
+    if pin is :complete { choices.complete.push(label) }
     if pin is :drop { choices.dropped.push(label) }
   }
 
@@ -427,10 +441,32 @@ fn with_one_size_each(drawn: [Mail], renames: Map<Text, Text>) -> List<Mail> {
   mended
 }
 
+// Returns the spare bytes to plan with. If the drawn ones can't hold the complete labels, it
+// expects a refusal that gives the least budget that can. `run` takes a budget.
+fn with_room_for_complete(
+  box: [Mail],
+  pinned: Choices,
+  spare: Int,
+  limit: Int,
+  run: fn(Int) -> CommandResult,
+) -> Int {
+  needed = bytes_of_complete_copies(box, expected_choices(box, pinned, spare, limit))
+  if needed <= spare { return spare }
+
+  home_bytes = box.sum(mail => mail.size)
+  for too_few in [spare, needed - 1] {
+    refused = run(home_bytes + too_few)
+    expect refused.exit_code == 1 and refused.stdout == "" and read_file("out") is none
+    expect refused.stderr.ends_with(completeness_refusal(home_bytes, home_bytes + needed).stderr)
+  }
+
+  needed
+}
+
 // Call this inside a scenario that runs main. What's refused is mended as the user would mend it,
 // so that a plan is still compared.
 pub fn check_against_model(samples: [Sample], options: Options) {
-  Options { spare, limit, .. } = options
+  limit = options.limit
   drawn = samples.map(sample => to_mail(sample))
   if drawn.is_empty() {
     expect expect_refusal(drawn, Map(), 1).contains("no messages")
@@ -445,9 +481,17 @@ pub fn check_against_model(samples: [Sample], options: Options) {
   meanings = meanings_of(export, renames)
   lines = export.map(line => Mail { ..line, labels: line.labels.map(name => "{meanings[name]}") })
   box = distinct_mail(lines)
-  budget = box.sum(mail => mail.size) + spare
   (pin_arguments, pinned) = usable_pins(box, meanings, options)
-  run = run_on(export, renames, "--budget {budget} --keywords {limit}{pin_arguments}")
+  arguments = "--keywords {limit}{pin_arguments}"
+  spare = with_room_for_complete(
+    box,
+    pinned,
+    options.spare,
+    limit,
+    bytes => run_on(export, renames, "--budget {bytes} {arguments}"),
+  )
+  budget = box.sum(mail => mail.size) + spare
+  run = run_on(export, renames, "--budget {budget} {arguments}")
   expect run.exit_code == 0
 
   saved = read_file("out") else panic("no manifest")
@@ -468,6 +512,11 @@ pub fn check_against_model(samples: [Sample], options: Options) {
     is_in_bin = folders.any(folder => folder.cut('/').0 is "Trash" | "Junk")
     expect is_in_bin == lines.all(line => line.id != filed.id or line.is_binned())
     expect not filed.keywords.has("Junk")
+    for line in lines.filter(line => line.id == filed.id and not is_in_bin) {
+      for label in line.labels.filter(label => pinned.complete.has(label)) {
+        expect folders.has(choices.folder(label))
+      }
+    }
   }
 }
 
@@ -567,7 +616,7 @@ fn delivered_files() -> List<Stored> {
 
 // Like `check_against_model`, but for an mbox, and it compares the Maildir too.
 pub fn check_mbox_against_model(drawn: [Posted], options: Options) {
-  Options { spare, limit, .. } = options
+  limit = options.limit
   var letters = List<Letter>()
   for at, posted in drawn {
     letters.push(if posted.repeats is some(n) and n < at { letters[n] } else { to_letter(posted) })
@@ -582,7 +631,6 @@ pub fn check_mbox_against_model(drawn: [Posted], options: Options) {
     labels: Set.of(mail.labels.filter_map(name => copy meanings.get(name))).keys(),
   })
 
-  budget = box.sum(mail => mail.size) + spare * 20
   var (pin_arguments, pinned) = usable_pins(box, meanings, options)
   for label in labels_in(box) {
     if label is "Important" | "Category X" and not pinned.pinned.has(label) {
@@ -592,12 +640,20 @@ pub fn check_mbox_against_model(drawn: [Posted], options: Options) {
   }
 
   write_file("mbox", letters.map(letter => letter.entry()).join(""))
-  arguments = "--budget {budget} --keywords {limit}{pin_arguments}{rename_arguments(renames)}"
-  run = run_command("mbox --maildir M -o out {arguments}")
+  command = "mbox --maildir M -o out --keywords {limit}{pin_arguments}{rename_arguments(renames)}"
+  spare = with_room_for_complete(
+    box,
+    pinned,
+    options.spare * 20,
+    limit,
+    bytes => run_command("{command} --budget {bytes}"),
+  )
+  budget = box.sum(mail => mail.size) + spare
+  run = run_command("{command} --budget {budget}")
   expect run.exit_code == 0
 
-  choices = expected_choices(box, pinned, spare * 20, limit)
-  manifest = expected_manifest(box, choices, spare * 20)
+  choices = expected_choices(box, pinned, spare, limit)
+  manifest = expected_manifest(box, choices, spare)
   saved = read_file("out") else panic("no manifest")
   expect saved.lines().map(line => json.decode_strict<Filed>(line)) == manifest
 
