@@ -136,7 +136,8 @@ The proofs start from the export's lines, once each has been decoded and its lab
 **Homes and copies**
 - A message lives in trash or spam exactly when all its own lines have one of those labels. It lives in Drafts exactly when one of its lines is a draft that's not in trash or spam.
 - Two messages are in one conversation exactly when a chain of reply links joins them. A conversation shares one home, apart from its drafts, trash and spam.
-- Homes and copies together fit the budget. Planning refuses a budget only if it can't hold each message once.
+- Homes and copies together fit the budget. Planning refuses a budget only if it can't hold each message once, along with the copies that complete labels need with the homes that were chosen.
+- Each message with a complete label is in that label's folder, as its home or as a copy, unless it's in trash or spam. The label's row has 0 under Missing.
 - A copy only goes to the folder of a label that the message had. It never goes to its home, to trash or spam, or twice to one folder, and trash and spam get no copies.
 - Planning never changes what you chose for a label.
 
@@ -157,9 +158,9 @@ The proofs start from the export's lines, once each has been decoded and its lab
 - Cutting an mbox into messages, reading their ids, links, labels, read state and dates, and setting Gmail's own labels aside.
 - Turning the list of files into the Maildir: its paths, modes, times, `subscriptions` and `dovecot-keywords`, and that each file gets its message's bytes. Those are checked against the message's SHA-256 every time that they're copied.
 - That the Maildir is whole or absent, that a failed delivery leaves the manifest as it was, and that a change to the mbox is noticed.
-- Reading the options, and passing your choices for labels on to planning.
+- Reading the options, and passing your choices for labels on to planning, including which are complete.
 - Which label a spelling or a rename stands for. That includes recognizing the names of trash and spam, and refusing two labels for either.
-- Which homes, keywords and copies are picked among those that the rules allow. A plan with no keywords or copies, and every conversation in Archive, would satisfy the proofs. So it's only tested that leftover keywords stop once the copies fit.
+- Which homes, keywords and copies are picked among those that the rules allow. A plan with no keywords, no copies but those for complete labels, and every conversation in Archive, would satisfy the proofs. So it's only tested that leftover keywords stop once the copies fit, that `--complete` gives the same homes and keywords as `--as-folder`, and that a refusal gives the least budget that would do.
 - How names are respelled, so that they have no character that a server would misread and no folder is inside the trash or spam.
 - The lines above the report's table, its Becomes column, its order and its layout, that it's printed, the warnings, and each refusal's words and exit code.
 - That the manifest's text reaches the file that you named, whole or not at all, and never replaces the export.

@@ -31,6 +31,7 @@ pub fn ideal_bytes(planned: [Delivery], roles: Roles) -> i128 {
 pub fn add(edit planned: List<Delivery>, roles: Roles, sizes: LabelSizes, budget: Size) -> Usage {
   proved require every delivery in planned { delivery.copies.is_empty() }
   proved require every delivery in planned { delivery.message.has_each_label_once() }
+  proved require roles.pins_each_complete_label()
   claim fails == (required_bytes(old planned, roles) > budget)
   claim if succeeds {
     result.total_bytes == stored_bytes(planned) and result.total_bytes <= budget
@@ -38,9 +39,10 @@ pub fn add(edit planned: List<Delivery>, roles: Roles, sizes: LabelSizes, budget
 
   claim only_copies_differ(planned, old planned)
   claim every delivery in planned { delivery.has_fitting_copies(roles) }
+  claim every delivery in planned { delivery.is_in_complete_folders(roles) }
 
   // Neither a complete label nor the budget may give way to the other.
-  for edit delivery in planned { delivery.copies = required_copies(delivery, roles) }
+  add_required(edit planned, roles)
   home_bytes = planned.sum(delivery => i128(delivery.message.size))
   needed = planned.sum(delivery => i128(delivery.message.size) * (1 + delivery.copies.size))
   if needed > budget { fail BudgetTooSmall { home_bytes, needed } }
@@ -62,7 +64,21 @@ pub fn add(edit planned: List<Delivery>, roles: Roles, sizes: LabelSizes, budget
   Usage { home_bytes: Size(home_bytes), total_bytes, ideal_bytes: ideal_bytes(planned, roles) }
 }
 
+fn add_required(edit planned: List<Delivery>, roles: Roles) {
+  proved require every delivery in planned { delivery.message.has_each_label_once() }
+  proved require roles.pins_each_complete_label()
+  claim only_copies_differ(planned, old planned)
+  claim stored_bytes(planned) == required_bytes(old planned, roles)
+  claim every delivery in planned {
+    delivery.has_fitting_copies(roles) and delivery.is_in_complete_folders(roles)
+  }
+
+  for edit delivery in planned { delivery.copies = required_copies(delivery, roles) }
+}
+
 fn required_copies(delivery: Delivery, roles: Roles) -> List<Label> {
+  claim result.size == delivery.required_copy_count(roles)
+
   delivery.message.labels.filter(
     label => roles.complete.has(label) and wants_copy(delivery, label, roles)
   )
@@ -79,7 +95,9 @@ fn gaps(planned: [Delivery], roles: Roles, sizes: LabelSizes) -> List<Gap> {
   proved require every delivery in planned { delivery.message.has_each_label_once() }
   claim result.all_distinct(gap => (gap.at, gap.folder))
   claim every gap in result {
-    gap.at < planned.size and planned[gap.at].may_copy_to(gap.folder, roles)
+    gap.at < planned.size
+      and planned[gap.at].may_copy_to(gap.folder, roles)
+      and not planned[gap.at].copies.has(gap.folder)
   }
 
   var found = List<Gap>()

@@ -11,12 +11,11 @@ pub spec fn stored_bytes(deliveries: [Delivery]) -> Int {
 
 // The size of each message at home, and again in each complete label's folder that isn't its home.
 pub spec fn required_bytes(deliveries: [Delivery], roles: Roles) -> Int {
-  deliveries.sum(delivery => {
-    copy_count = delivery.message.labels.count(
-      label => roles.complete.has(label) and delivery.may_copy_to(label, roles)
-    )
-    delivery.message.size * (1 + copy_count)
-  })
+  deliveries.sum(delivery => delivery.message.size * (1 + delivery.required_copy_count(roles)))
+}
+
+pub spec fn Delivery.required_copy_count(self, roles: Roles) -> Int {
+  @message.labels.count(label => roles.complete.has(label) and @may_copy_to(label, roles))
 }
 
 pub spec fn Delivery.may_copy_to(self, folder: Label, roles: Roles) -> Bool {
@@ -29,4 +28,11 @@ pub spec fn Delivery.may_copy_to(self, folder: Label, roles: Roles) -> Bool {
 
 pub spec fn Delivery.has_fitting_copies(self, roles: Roles) -> Bool {
   @copies.all_distinct(folder => folder) and every folder in @copies { @may_copy_to(folder, roles) }
+}
+
+// Whether a message is in the folder of each complete label that it had, unless it's trash or spam.
+pub spec fn Delivery.is_in_complete_folders(self, roles: Roles) -> Bool {
+  @message.is_in_bin() or every label in @message.labels {
+    if roles.complete.has(label) { @home == label or @copies.has(label) }
+  }
 }

@@ -200,6 +200,10 @@ fn warn_of_guessed_bins(spellings: Spellings) {
 fn quoted_list(names: [Text]) -> Text { names.map(name => "\"{name}\"").join(", ") }
 
 fn pinned_roles(options: Options, used: Set<Label>, edit spellings: Spellings) -> Roles {
+  claim if succeeds {
+    result.keywords.size <= options.keywords and result.pins_each_complete_label()
+  }
+
   var pins = Roles {}
   for (role, names, is_complete) in [
     (Role.folder, options.as_folder, false),

@@ -1,7 +1,7 @@
 // Puts the steps of planning together.
 import ./conversations { Conversations, joins_links, joins_only_links }
 import ./copies { Usage }
-import ./deliveries { Delivery, stored_bytes }
+import ./deliveries { Delivery, required_bytes, stored_bytes }
 import ./homes
 import ./keywords
 import ./labels { Label }
@@ -25,6 +25,8 @@ pub type Plan {
   claim every delivery in @deliveries {
     delivery.message.has_each_label_once() and delivery.has_fitting_copies(@roles)
   }
+  // No message is missing from a complete label's folder.
+  claim every delivery in @deliveries { delivery.is_in_complete_folders(@roles) }
   // Each folder and keyword that's used has a name.
   claim every delivery in @deliveries {
     @names.folders.has(delivery.home) and every label in delivery.message.labels {
@@ -41,8 +43,12 @@ pub data Server { budget: Size, keyword_limit: Size }
 
 pub fn make(listed: [Message], server: Server, pins: Roles = Roles {}) -> Plan {
   proved require pins.keywords.size <= server.keyword_limit
+  proved require pins.pins_each_complete_label()
   proved require every listing in listed { listing.has_each_label_once() }
   proved require messages.has_one_size_per_id(listed)
+
+  // It's refused only if the budget can't hold the chosen homes and the complete labels' copies.
+  claim last send_home returned chosen and fails == (required_bytes(chosen, pins) > server.budget)
 
   // With no complete label, it's refused only if the budget can't hold each message once.
   claim if pins.complete.is_empty() {
@@ -82,6 +88,8 @@ pub fn make(listed: [Message], server: Server, pins: Roles = Roles {}) -> Plan {
     result.names.keywords.size <= result.roles.keywords.size <= server.keyword_limit
   }
 
+  claim if succeeds { identical(result.roles.complete, pins.complete) }
+
   // What the user chose for a label stands, and planning makes no standard label a keyword.
   claim if succeeds {
     every label: Label {
@@ -104,6 +112,13 @@ pub fn make(listed: [Message], server: Server, pins: Roles = Roles {}) -> Plan {
   if excess > 0 and roles.keywords.size < server.keyword_limit {
     keywords.choose(edit roles, grouped.all, sizes, server.keyword_limit, :save_bytes(excess))
     planned = send_home(merged, grouped, roles, sizes)
+  }
+
+  prove if pins.complete.is_empty() {
+    required_bytes(planned, roles) == merged.sum(message => message.size)
+  } by {
+    prove every delivery in planned { delivery.required_copy_count(roles) == 0 }
+    prove required_bytes(planned, roles) == planned.sum(delivery => delivery.message.size)
   }
 
   // Those keywords can move homes, so only now is it known whether the complete labels fit.

@@ -73,6 +73,20 @@ spec fn is_percentage(text: [u8], found: Int, total: Int) -> Bool {
   if total == 0 { text == "-" } else { text == signed_decimal(100 * found / total) + "%" }
 }
 
+// A complete label's row has 0 under Missing.
+pub proof fn complete_row_misses_nothing(cells: [Text], label: Label, plan: Plan) {
+  require plan.roles.complete.has(label), is_row_for(cells, label, plan)
+  claim cells[4] == "0"
+
+  prove every each in plan.deliveries {
+    if coverage.was_visible(each, label) { coverage.shows(each, label, plan.roles) }
+  }
+
+  prove plan.deliveries.count(
+    each => coverage.was_visible(each, label) and not coverage.shows(each, label, plan.roles)
+  ) == 0
+}
+
 fn rows(plan: Plan) -> List<List<Text>> {
   claim every cells in result {
     any label: Label { is_row_for(cells, label, plan) }

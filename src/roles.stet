@@ -34,6 +34,10 @@ pub fn Roles.is_open_to_choice(self, label: Label) -> Bool {
   label is :custom(_) and @role(label) is :folder and not @pinned.has(label)
 }
 
+pub spec fn Roles.pins_each_complete_label(self) -> Bool {
+  every label in @complete { @pinned.has(label) and @role(label) is :folder }
+}
+
 pub table PinError | reason: Str {
   fixed_role       | "has a fixed meaning on the server"
   two_roles        | "can only become one thing"

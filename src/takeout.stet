@@ -93,6 +93,7 @@ fn read_labels(names: [Text], edit spellings: Spellings) -> (Bool, List<Label>) 
 // Drops the labels that Gmail gives by itself, apart from those whose role the user chose.
 pub fn drop_automatic_labels(edit pins: Roles, used: Set<Label>) {
   claim identical(pins.keywords, old pins.keywords)
+  claim if (old pins).pins_each_complete_label() { pins.pins_each_complete_label() }
   claim every label in pins.pinned { pins.role(label) == (old pins).role(label) }
 
   for label in used {
