@@ -114,6 +114,12 @@ pub fn make(listed: [Message], server: Server, pins: Roles = Roles {}) -> Plan {
     planned = send_home(merged, grouped, roles, sizes)
   }
 
+  prove required_bytes(planned, roles) == required_bytes(planned, pins) by {
+    prove every delivery in planned {
+      delivery.required_copy_count(roles) == delivery.required_copy_count(pins)
+    }
+  }
+
   prove if pins.complete.is_empty() {
     required_bytes(planned, roles) == merged.sum(message => message.size)
   } by {
