@@ -40,9 +40,13 @@ def make_mail():
     return {message["id"]: message for message in mail}
 
 
-def plan_and_check(mail, budget):
+def command(budget, complete):
     options = f"export --budget {budget} --keywords {KEYWORDS} -o manifest".split()
-    report = subprocess.check_output([os.environ["PROGRAM"], *options], text=True)
+    return [os.environ["PROGRAM"], *options, *(f"--complete={label}" for label in complete)]
+
+
+def plan_and_check(mail, budget, complete=()):
+    report = subprocess.check_output(command(budget, complete), text=True)
     with open("manifest") as manifest:
         entries = [json.loads(line) for line in manifest]
 
@@ -54,6 +58,9 @@ def plan_and_check(mail, budget):
         message = mail[entry["id"]]
         total += message["size"] * (1 + len(entry["copies"]))
         assert entry["read"] == message["read"]
+        if entry["home"] not in ("Trash", "Junk"):
+            assert set(complete) & set(message["labels"]) <= {entry["home"], *entry["copies"]}
+
         fixed = [home for label, home in FIXED_HOMES.items() if label in message["labels"]]
         if fixed:
             assert entry["home"] == fixed[0]
@@ -68,6 +75,13 @@ def plan_and_check(mail, budget):
 
 
 mail = make_mail()
-tight = plan_and_check(mail, sum(message["size"] for message in mail.values()) * 21 // 20)
+tight_budget = sum(message["size"] for message in mail.values()) * 21 // 20
+tight = plan_and_check(mail, tight_budget)
 suggested = int(re.search(r"A budget of (\d+) bytes", tight)[1])
 assert set(re.findall(r"\d+%", plan_and_check(mail, suggested))) == {"100%"}
+
+complete = ["Sent", "Important"]
+refused = subprocess.run(command(tight_budget, complete), capture_output=True, text=True)
+assert (refused.returncode, refused.stdout) == (1, ""), refused
+needed = int(re.search(r"(\d+) bytes with those for --complete", refused.stderr)[1])
+plan_and_check(mail, needed, complete)
