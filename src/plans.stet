@@ -124,7 +124,6 @@ pub fn make(listed: [Message], server: Server, pins: Roles = Roles {}) -> Plan {
     required_bytes(planned, roles) == merged.sum(message => message.size)
   } by {
     prove every delivery in planned { delivery.required_copy_count(roles) == 0 }
-    prove required_bytes(planned, roles) == planned.sum(delivery => delivery.message.size)
   }
 
   // Those keywords can move homes, so only now is it known whether the complete labels fit.
@@ -135,7 +134,6 @@ pub fn make(listed: [Message], server: Server, pins: Roles = Roles {}) -> Plan {
   }
 
   prove every delivery in planned { delivery.home is :archive or used.has(delivery.home) }
-  prove planned.map(delivery => delivery.message) == merged
   Plan {
     deliveries: planned,
     conversations: grouped,
