@@ -125,24 +125,25 @@ These choices are greedy, so the plan may not be the best possible one. A millio
 - A folder whose name is too long for the disk, or begins with `partial-tree-`, can't be written. Rename its label.
 
 ## What's proved and what's tested
-The proofs start from the export's lines, once each has been decoded and its labels recognized. For an mbox, each distinct message counts as a line. They end at the text of the manifest, the list of the Maildir's mail files and the cells of the report's table. They cover every run that finishes, and rely on the claims of Stet's libraries.
+The proofs are about the plan. They start once the export and the options have been read, and end with what's handed over to be written or printed. They cover every run that finishes, and rely on the claims of Stet's libraries. Below, a *line* is a line of JSON or a distinct message of an mbox, and a *complete label* is one that you name with `--complete`.
 
 **Messages**
-- No line is skipped unless it's blank. Each id is planned exactly once, with one main home, and no other id is.
-- Lines of different sizes are never planned as one message. The ids that are found for the refusal are exactly those whose lines differ in size.
-- A message is read exactly when all its lines say so. It has the size that they all give, and just their labels and reply links. If one of its lines is outside trash and spam, it loses those two labels, and Drafts too unless such a line has it.
-- Once an mbox's entry has been cut out, a message with the SHA-256 of its bytes is listed, and stays listed under an id that no other has. That a numbered id is free is checked on every call. Two messages with one SHA-256 would count as one, but no such pair is known.
+- No line of JSON is skipped unless it's blank. Each id is planned exactly once, with one main home, and no other id is.
+- Lines of different sizes are never planned as one message. Every id that has such lines is found, and no other.
+- A message is read exactly when all its lines say so. It has their size, and just their labels and reply links. If only some of its lines are in trash or spam, the labels Trash, Spam and Drafts on those lines don't count.
+- Each message that's found in an mbox is listed, under an id that no other has. For an id with `#`, that's checked on every call. Messages are told apart by their SHA-256, and no two different ones are known to share one.
 
 **Homes and copies**
 - A message lives in trash or spam exactly when all its own lines have one of those labels. It lives in Drafts exactly when one of its lines is a draft that's not in trash or spam.
 - Two messages are in one conversation exactly when a chain of reply links joins them. A conversation shares one home, apart from its drafts, trash and spam.
-- Homes and copies together fit the budget. Planning refuses a budget only if it can't hold each message once, along with the copies that complete labels need with the homes that were chosen.
+- Homes and copies together fit the budget. Planning refuses a budget only if it can't hold the homes that were chosen, and the copies that complete labels then need.
 - Each message with a complete label is in that label's folder, as its home or as a copy, unless it's in trash or spam. The label's row has 0 under Missing.
 - A copy only goes to the folder of a label that the message had. It never goes to its home, to trash or spam, or twice to one folder, and trash and spam get no copies.
 - Planning never changes what you chose for a label.
 
 **Names**
-- No two labels share a folder or a keyword, even if case is ignored in the names that you made. Only trash and spam get the folders `Trash` and `Junk`.
+- No two labels share a folder or a keyword. The names for your own labels differ even on a server that ignores case.
+- Trash and spam get the folders `Trash` and `Junk`, and nothing else does.
 - The manifest uses no more keywords than the server offers.
 
 **The manifest and the report**
@@ -151,17 +152,19 @@ The proofs start from the export's lines, once each has been decoded and its lab
 - Each label of a planned message has a row, whose Complete, Found, Missing, Copies, Guests and Discarded are right. A message counts as found only if its line in the manifest puts it under that label. A row says 100% only if nothing is missing.
 
 **The Maildir**
-- The list of files to write has one for each home and each copy in the plan, and no other. Each has just the planned draft mark, flag, read state and keywords.
+- The list of files to write has one for each home and each copy in the plan, and no other. Each has just the planned flag, read state and keywords, and is marked as a draft exactly when its message's home is the folder named `Drafts`.
 
 **Only tested**
-- Decoding the lines, of which the proofs only check that each gives one message.
-- Cutting an mbox into messages, reading their ids, links, labels, read state and dates, and setting Gmail's own labels aside.
+- Decoding what a line of JSON says.
+- Cutting an mbox into messages, measuring their sizes for the budget, reading their ids, links, labels, read state and dates, and setting Gmail's own labels aside.
 - Turning the list of files into the Maildir: its paths, modes, times, `subscriptions` and `dovecot-keywords`, and that each file gets its message's bytes. Those are checked against the message's SHA-256 every time that they're copied.
 - That the Maildir is whole or absent, that a failed delivery leaves the manifest as it was, and that a change to the mbox is noticed.
-- Reading the options, and passing your choices for labels on to planning, including which are complete.
+- Reading the options, such as how many bytes `--budget` means, and passing your choices for labels on to planning, including which are complete.
 - Which label a spelling or a rename stands for. That includes recognizing the names of trash and spam, and refusing two labels for either.
 - Which homes, keywords and copies are picked among those that the rules allow. A plan with no keywords, no copies but those for complete labels, and every conversation in Archive, would satisfy the proofs. So it's only tested that leftover keywords stop once the copies fit, that `--complete` gives the same homes and keywords as `--as-folder`, and that a refusal gives the least budget that would do.
-- How names are respelled, so that they have no character that a server would misread and no folder is inside the trash or spam.
+- Which name each folder and keyword gets, apart from `Trash` and `Junk`. So it's only tested that the inbox becomes `INBOX`, that the folder named `Drafts` is the one with your drafts, and that your own labels keep their names.
+- That no name has a character that a server would misread, and no folder is inside the trash or spam.
+- That a good export, with good options, isn't refused.
 - The lines above the report's table, its Becomes column, its order and its layout, that it's printed, the warnings, and each refusal's words and exit code.
 - That the manifest's text reaches the file that you named, whole or not at all, and never replaces the export.
 
