@@ -30,3 +30,41 @@ None of these breaks a rule in README.md or NOTES.md, but each could hurt a user
 5. **Anything in angle brackets is a reply link.** Two unrelated messages with `In-Reply-To: <null>` become one conversation, and so share a home. So do two with the old form `In-Reply-To: Message from Joe <joe@x> of "Mon" <p@x>`, whatever their last ids.
 6. **`--complete Bin` doesn't save a lone label of the user's own called Bin.** Its mail goes to Trash and leaves its other labels, with the usual warning and exit code 0. Naming the label suggests that the user wants that mail, so should this be refused?
 7. **A label with `=` in its name can't be renamed.** `--rename a=b=c` is refused with `no message has the label "a"`. The docs don't name this gap, but a rename is their cure for several others.
+
+## 2027-01-09, second review, at dcaf220
+Four small bugs, and none loses mail. The code is the same as in the review above, so I looked where that one didn't.
+
+### What I tried
+All of it was with the built program. Dovecot wasn't run.
+- Which homes, keywords and copies are picked. On 4,000 random exports in JSON Lines, with ties, empty messages and each option that gives a label a role, they matched a model of my own of "How it decides". Shuffling the lines and labels changed neither the plan nor the report. In the 1,264 that were short of space, the budget that the report advised was the least that fit every copy.
+- About 1,900 runs on a real disk, in which `strace` failed one file call, failed it from then on, or killed the run there. The Maildir was always whole or absent, the manifest was old or whole, and a rerun cleared what an unfinished delivery had left.
+- Odd names for DIR and `-o`, umasks, low limits on files, and the hidden folder as a link, as a copy, or with the export inside it.
+- Renames to and from Gmail's own labels, folded and encoded labels, odd forms of date, id and budget, odd JSON in ignored fields, and empty entries.
+- Memory with long threads and long lines, 5,000 folders, 5,000 keywords that clash, and headers made to be slow. None took over 4 seconds.
+
+### Bugs
+1. **Memory grows with reply links and with the size of a file that's no mbox.**
+   - Input: an mbox of 100,000 tiny messages in threads of 20, or of 100. Each has a Message-ID of Gmail's length, 68 bytes, and its thread's earlier ids in References. Also 50,000 lines of JSON, each with an ignored `body` of 20 kB.
+   - Right: about 100 MB, and 50 MB for the JSON. README.md says "Memory has to hold the largest message twice, and about 1 kB for each of the others", and a basement server may be sized by that.
+   - Got: peaks of 442 MB and 1,752 MB, against 120 MB with no replies, and 1,020 MB for the JSON. A binary file of 2 GB, as when Takeout's archive is named by mistake, took 2 GB before it was refused at line 1.
+2. **A run without `--maildir` can fail as if it were refused, and yet replace the manifest.**
+   - Input: an existing `plan`, and a disk that fails as its folder is synced: `strace -f -o /dev/null -e inject=fsync:error=EIO:when=2 refolder demo/mail.mbox --budget 1MB -o plan`.
+   - Right: the old manifest, or a warning that the new one is in place, as a delivery gives. README.md lists a file that can't be written among the refusals, which leave "the file named by `-o` as it was" (rule 10). NOTES.md excepts only a report that can't be printed and a Maildir that has its name.
+   - Got: exit code 2, no report, and just `"plan": the system reported an error`. The old manifest is gone, and the whole new one is there.
+3. **Message-IDs that differ only in bytes that aren't UTF-8 are taken for one.**
+   - Input: two messages with no reply links. One is labeled Inbox and has `Message-ID: <caf\xe9@x>`, and the other is labeled Work and has `<caf\xe8@x>`, where `\xNN` is one byte.
+   - Right: two conversations, with homes in INBOX and Work, since no link joins them and their ids differ.
+   - Got: one conversation, all in INBOX, with Work as a keyword. The manifest has `<caf�@x>` and `<caf�@x>#2`, which is neither message's id.
+4. **The hidden folder of a killed run can stay for good, with mail in it.**
+   - Input: kill a delivery, run `chmod -R g+rX .` on the folder above DIR or copy that folder with `cp -a`, and deliver again there.
+   - Right: it's removed, or there's a warning. README.md says that "the next delivery to DIR removes it".
+   - Got: exit code 0 and no warning. `.partial-tree-of-M` still had all 9 files of demo/mail.mbox's mail, so the mail took twice its space.
+
+### For the owner to decide
+None of these breaks a rule, and none gives a warning. I saw them all.
+1. **Two exports joined with `cat` deliver a message twice if its labels changed between them,** since X-Gmail-Labels is among its bytes (rule 12). `Inbox,Unread` and then `Inbox,Opened` put it in INBOX twice, once unread. `Inbox,Unread` and then `Trash` bring deleted mail back. JSON Lines would merge these and warn. Should an mbox warn too?
+2. **Keywords can be unreadable, and planning picks them by itself.** Работа/Проекты 2019 and 2020 become `u0420u0430u0431u043eu0442u0430_u041fu0440u` and the same with `_2`. Long English labels lose their ends too, such as the year. Each counts as 100% found, and only the report says which is which. Should such labels stay folders?
+3. **A label of the user's own that begins with `Category ` is dropped,** such as Category Theory or Category Theory/Papers, even with room to spare. Its mail goes to Archive, and only its row in the report shows it. Should just Gmail's own categories be dropped?
+4. **`[Imap]/Drafts` and `[Imap]/Sent` are ordinary labels,** though `[Imap]/Trash` is trash. Those drafts get no `D` and aren't in Drafts, and that sent mail became the keyword `_Imap__Sent`.
+5. **A date with a named zone, or with no seconds, is lost.** Mail whose `From ` line has `Mon Mar  2 09:01:00 PST 2020` or `Mon Mar 2 09:01 2020` arrives today. A date that the disk won't take gets a warning, so should this?
+6. **The Maildir can take more disk than the budget,** since each file is rounded up to whole blocks. With `--budget 5.1MB`, 1,000 messages of 5 kB took 8.3 MB. NOTES.md says that overhead isn't counted, but README.md doesn't, and a user may give their free space as the budget.
