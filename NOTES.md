@@ -1,7 +1,7 @@
 # Notes
 
 ## Open questions
-- What should happen if the copies for `--complete` don't fit the budget? The ticket wants them made whatever their size, but that would break rule 3, and leaving some out would break rule 13. For now the run is refused with exit code 1, and gives the budget that it needs.
+None.
 
 ## Rules that must always hold
 1. Every distinct message of mine has exactly one main home.
