@@ -48,6 +48,14 @@ pub fn completeness_refusal(home_bytes: Int, needed: Int) -> CommandResult {
   )
 }
 
+pub fn stray_refusal(lines: Str) -> CommandResult {
+  refusal(
+    1,
+    "{lines}: a From line that isn't Takeout's starts a message with no X-Gmail-Labels: "
+      + "put > before it if it's text",
+  )
+}
+
 pub fn guess_warning(name: Str, title: Str) -> Text {
   "refolder: warning: read the label \"{name}\" as {title}; if it's your own, use --rename\n"
 }

@@ -7,7 +7,7 @@ import server/scenarios {
 }
 
 import ./helpers {
-  clash_refusal, completeness_refusal, entry, guess_warning, refusal, size_refusal,
+  clash_refusal, completeness_refusal, entry, guess_warning, refusal, size_refusal, stray_refusal,
 }
 import ./model { Posted, Sample, check_against_model, check_mbox_against_model }
 
@@ -1148,5 +1148,68 @@ test "a budget isn't refused if a leftover keyword brings a complete label's mai
 
     run = run_command("mail --budget 60 --complete Tax")
     expect run.exit_code == 0 and run == run_command("mail --budget 60 --as-folder Tax")
+  })
+}
+
+const unquoted_mbox = """
+  From 1601@xxx Mon Mar 02 09:01:00 +0000 2020
+  X-Gmail-Labels: Inbox,Unread
+  Message-ID: <a@x>
+
+  Hello
+
+  From 1602@xxx Mon Mar 02 09:02:00 +0000 2020
+  X-Gmail-Labels: Shops,Opened
+  Message-ID: <b@x>
+
+  Dear customer,
+  From 9:00 until 17:00 in 2020 we are open
+  Bye
+
+  From 1603@xxx Mon Mar 02 09:03:00 +0000 2020
+  Message-ID: <c@x>
+
+  No labels
+
+  From joe@example.com Mon Mar  2 09:04:00 2020
+  X-Gmail-Labels: Work
+  Message-ID: <d@x>
+
+  My patch:
+
+  From 3f2a9c Mon Sep 17 00:00:00 2001
+  Subject: [PATCH] Fix it
+
+  diff
+
+
+  """
+
+const quoted_report = """
+  Mail      4 messages in 4 conversations
+  Split     0 conversations, by drafts, trash or spam
+  Keywords  0 of 5
+  Space     310 B of 900 B, with 0 B for 0 copies
+  Maildir   4 files in 4 folders
+
+  Label    Becomes         Complete  Found  Missing  Copies  Guests  Discarded
+  Archive  folder Archive         -      0        0       0       1          0
+  Inbox    folder INBOX        100%      1        0       0       0          0
+  Shops    folder Shops        100%      1        0       0       0          0
+  Work     folder Work         100%      1        0       0       0          0
+
+  """
+
+test "a line of text that would cut its message in two is refused until it's quoted"
+    with scenarios {
+  with_tool(() => {
+    command = "mail --budget 900 --maildir Maildir -o out"
+    write_file("mail", unquoted_mbox)
+    before = all_files()
+    expect run_command(command) == stray_refusal("lines 12, 26")
+    expect all_files() == before and not has_folder("Maildir")
+
+    write_file("mail", unquoted_mbox.replace("From 9", ">From 9").replace("From 3", ">From 3"))
+    expect run_command(command) == CommandResult { stdout: quoted_report }
   })
 }
