@@ -1213,3 +1213,57 @@ test "a line of text that would cut its message in two is refused until it's quo
     expect run_command(command) == CommandResult { stdout: quoted_report }
   })
 }
+
+// Between an empty line and a header field, each of these starts an entry.
+table Opening  | text: Str                                      | is_takeouts: Bool {
+  takeout      | "From 1601@xxx Mon Mar 02 09:01:00 +0000 2020" | true
+  undated      | "From 7@xxx "                                  | true
+  no_space     | "From 7@xxx"                                   | false
+  no_digits    | "From @xxx Mon Mar 02 09:01:00 +0000 2020"     | false
+  not_digits   | "From 7a@xxx Mon Mar 02 09:01:00 +0000 2020"   | false
+  other_host   | "From 7@xxx.org Mon Mar 02 09:01:00 2020"      | false
+  not_at_start | "From  7@xxx Mon Mar 02 09:01:00 +0000 2020"   | false
+  patch        | "From 3f2a9c Mon Sep 17 00:00:00 2001"         | false
+  sentence     | "From our website"                             | false
+}
+
+// There are few, so that entries often give the same bytes.
+table Content   | text: Str                                  | has_labels: Bool {
+  labeled       | "X-Gmail-Labels: Inbox\n\nHi\nFrom me\n"   | true
+  empty_labels  | "To: me\nx-gmail-labels:\n"                | true
+  unlabeled     | "https://example.com\n"                    | false
+  labels_inside | "Subject: Hi\n\nX-Gmail-Labels: Inbox\n\n" | false
+}
+
+test "only the first entry, Takeout's and those with labels are planned, and the rest are named" (
+  first: (Opening, Content),
+  others: List<(Opening, Content)>,
+  has_cr: Bool,
+) with scenarios {
+  with_tool(() => {
+    drawn = [first] + others
+    newline = if has_cr { "\r\n" } else { "\n" }
+    var file = "", mended = "", strays = List<Text>()
+    for at, (opening, content) in drawn {
+      if at > 0 and not opening.is_takeouts and not content.has_labels {
+        strays.push("{file.lines().size + 1}")
+        mended.add(">")
+      }
+
+      piece = "{opening.text}\n{content.text}\n".replace("\n", newline)
+      file.add(piece)
+      mended.add(piece)
+    }
+
+    run = run_command("- --budget 1GB -o out", input: file)
+    if not drawn.any(((_, content)) => content.has_labels) {
+      expect run == refusal(1, "no message in the mbox has the field X-Gmail-Labels")
+    } else if not strays.is_empty() {
+      noun = if strays.size == 1 { "line" } else { "lines" }
+      expect run == stray_refusal("{noun} {strays.join(", ")}") and read_file("out") is none
+      expect run_command("- --budget 1GB", input: mended).exit_code == 0
+    } else {
+      expect run.exit_code == 0
+    }
+  })
+}
