@@ -17,6 +17,7 @@ None.
 11. The Maildir is whole or absent, even after a power cut: each message is there byte for byte, in just the folders and with just the state that the plan gives it.
 12. Messages of an mbox that differ in any byte are never taken for one.
 13. A label that I name with `--complete` has no message missing from its folder. Trash and spam count as discarded, not as missing.
+14. No piece of an mbox is planned as a message unless it comes first, or has Takeout's `From ` line or X-Gmail-Labels.
 
 ## Other rules
 - The export is an mbox if it begins with `From `, and otherwise JSON Lines. Where lines of one message disagree, the side that loses least wins: unread over read, and kept over trash or spam.

@@ -72,7 +72,7 @@ That prints:
 | `--drop LABEL` | Spend nothing on a label, such as "All Mail". Its messages are still delivered. Mail with no other folder lives in Archive even if you drop that label. |
 | `--rename OLD=NEW` | Rename a label, or merge it into another. If your trash or spam label isn't in English, name it this way: `--rename Papierkorb=Trash`. |
 
-The options for labels can be repeated. It exits with 1 if the export has a bad line, no messages or an id with two sizes, if an mbox has no X-Gmail-Labels, or if the budget can't hold each message once and the copies for `--complete`. It exits with 2 for a wrong option, two labels for trash or for spam, a file that can't be read or written, anything that exists at DIR, or an mbox that changes while it's delivered. A refused run prints no report, makes no Maildir, and leaves the file named by `-o` as it was.
+The options for labels can be repeated. It exits with 1 if the export has a bad line, no messages or an id with two sizes, if an mbox has no X-Gmail-Labels or a stray `From ` line, or if the budget can't hold each message once and the copies for `--complete`. It exits with 2 for a wrong option, two labels for trash or for spam, a file that can't be read or written, anything that exists at DIR, or an mbox that changes while it's delivered. A refused run prints no report, makes no Maildir, and leaves the file named by `-o` as it was.
 
 ## The export
 `-` reads it from standard input.
@@ -80,7 +80,8 @@ The options for labels can be repeated. It exits with 1 if the export has a bad 
 ### An mbox
 An export that begins with `From ` is an mbox (mboxrd), with LF or CR LF. It may be larger than memory.
 - A message is the bytes between its `From ` line and the empty line that ends its entry, with one `>` of quoting undone. Content-Length is ignored. Entries that give the same bytes are one message, and all others differ.
-- Its id is its Message-ID. If it has none, or an earlier message took it, `#` and its entry's number are added, as in `<a@x>#7` or `#7`. Messages with one Message-ID share a conversation, and In-Reply-To and References give links.
+- A `From ` line is stray if it starts an entry after the first that has no X-Gmail-Labels field, and doesn't begin as Takeout's do: `From `, digits, `@xxx` and a space. It may be text that wasn't quoted, so the run is refused, and gives each such line's number. Put `>` before the line if it's text, or add `X-Gmail-Labels:` below it if it does start a message.
+- A message's id is its Message-ID. If it has none, or an earlier message took it, `#` and its entry's number are added, as in `<a@x>#7` or `#7`. Messages with one Message-ID share a conversation, and In-Reply-To and References give links.
 - Its labels are in its first X-Gmail-Labels field. It's unread just if it has the label Unread, or one that you rename to that.
 - After renames, Unread, Opened and Archived are no labels. Important and labels that begin with `Category ` are dropped, unless `--as-folder`, `--complete` or `--as-keyword` names them.
 
@@ -117,6 +118,7 @@ These choices are greedy, so the plan may not be the best possible one. A millio
 - A lone label of your own called Bin or Junk is only warned about. Rename it, or its mail is filed as trash or spam.
 - Other names of trash and spam, such as Deleted, Bulk or Papierkorb, need `--rename`. Until then they're ordinary labels, whose mail can follow its conversation into the inbox.
 - In JSON Lines, two messages with one id and one size count as one.
+- An unquoted `From ` line in a body still cuts its message in two, unnoticed, if it begins as Takeout's do, or if an X-Gmail-Labels field follows it before the next empty line. A piece of an export that was pasted into a message can do that.
 - A cut-off mbox can't be noticed, and nor can JSON Lines that are cut off at the end of a line. Check the report's count of messages.
 - An export in another language needs renames, such as `--rename Ungelesen=Unread`. Without that one, all your mail counts as read. Look in the report for the other names of Gmail's labels, such as Posteingang, Geöffnet and Wichtig.
 - Memory has to hold the largest message twice, and about 1 kB for each of the others.
@@ -132,6 +134,7 @@ The proofs are about the plan. They start once the export and the options have b
 - Lines of different sizes are never planned as one message. Every id that has such lines is found, and no other.
 - A message is read exactly when all its lines say so. It has their size, and just their labels and reply links. If only some of its lines are in trash or spam, the labels Trash, Spam and Drafts on those lines don't count.
 - Each message that's found in an mbox is listed, under an id that no other has. For an id with `#`, that's checked on every call. Messages are told apart by their SHA-256, and no two different ones are known to share one.
+- An mbox is never planned if a stray `From ` line was found in it. Finding them is only tested.
 
 **Homes and copies**
 - A message lives in trash or spam exactly when all its own lines have one of those labels. It lives in Drafts exactly when one of its lines is a draft that's not in trash or spam.

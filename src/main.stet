@@ -19,12 +19,17 @@ import ./messages { Message }
 import ./plans { Plan, Server }
 import ./report
 import ./roles { Role, Roles }
-import ./takeout { Original }
+import ./takeout { Mailbox, Original }
 
 // The plan is for the export's messages, and for the budget and the keywords that the user gave.
 claim before plans.make(listed, _, _) {
   (last export.parse returned parsed and parsed == listed)
     or (last takeout.parse returned mailbox and mailbox.listed == listed)
+}
+
+// An mbox is never planned once an entry has been found that may be a piece of another message.
+claim before plans.make(_, _, _) {
+  every takeout.parse returned mailbox { mailbox.stray_lines.is_empty() }
 }
 
 claim before plans.make(_, server, _) {
@@ -116,11 +121,21 @@ fn read_export(options: Options, edit spellings: Spellings) -> Export {
 
   mailbox = takeout.parse(edit spellings, () => input.next())
   refuse_to_overwrite(options.manifest, source)
+  check_mbox(mailbox)
+  Export { listed: mailbox.listed, originals: mailbox.originals }
+}
+
+fn check_mbox(mailbox: Mailbox) {
   if not mailbox.has_labels_field {
     fail ExportError { reason: "no message in the mbox has the field {headers.labels_field}" }
   }
 
-  Export { listed: mailbox.listed, originals: mailbox.originals }
+  if not mailbox.stray_lines.is_empty() {
+    noun = if mailbox.stray_lines.size == 1 { "line" } else { "lines" }
+    numbers = mailbox.stray_lines.map(number => "{number}").join(", ")
+    fault = "a From line that isn't Takeout's starts a message with no {headers.labels_field}"
+    fail ExportError { reason: "{noun} {numbers}: {fault}: put > before it if it's text" }
+  }
 }
 
 // Also returns what the bytes come from, if that's known.

@@ -1267,3 +1267,13 @@ test "only the first entry, Takeout's and those with labels are planned, and the
     }
   })
 }
+
+test "the refusal gives every such line, however many" with scenarios {
+  with_tool(() => {
+    numbers = List.filled_by(2000, at => "{at + 6}").join(", ")
+    expect run_command(
+      "- --budget 1kB",
+      input: entry("Unread") + "From a@b.c\n".repeat(2000) + "\n",
+    ) == stray_refusal("lines {numbers}")
+  })
+}

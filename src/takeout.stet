@@ -7,6 +7,8 @@ import ./mboxrd
 import ./messages { Message }
 import ./roles { Roles }
 
+const digits = ascii_set("0123456789")
+
 // The mail may not fit in memory, so messages are told apart by their SHA-256.
 pub type Digest = [u8; 32]
 
@@ -26,8 +28,10 @@ pub type Mailbox {
   pub readonly listed: List<Message> = [],
   pub readonly originals: Map<Text, Original> = Map(),  // By each message's id.
   pub readonly has_labels_field: Bool = false,
+  pub readonly stray_lines: List<Size> = [],  // Where each entry starts that may be just text.
   digests: Set<Digest> = Set(),
   entry_count: Size = 0,
+  lines_read: Size = 0,
   bytes_read: Size = 0,
 }
   // No two messages share an id, so planning never merges them.
@@ -58,11 +62,16 @@ fn Mailbox.add(edit self, entry: [u8], edit spellings: Spellings) {
   bytes = mboxrd.message_of(entry)
   digest = sha256.sha256(bytes)
   original = Original { at: @bytes_read, size: entry.size, date: mboxrd.date_of(entry), digest }
+  header = headers.parse(bytes)
+  if @entry_count > 0 and header.labels is none and not starts_as_takeout_does(entry) {
+    @stray_lines.push(@lines_read + 1)
+  }
+
   @entry_count += 1
+  @lines_read += entry.count(byte => byte == '\n')
   @bytes_read += entry.size
   if not @digests.add(digest) { return }
 
-  header = headers.parse(bytes)
   if header.labels is not none { @has_labels_field = true }
   (is_read, labels) = read_labels(header.labels else [], edit spellings)
 
@@ -76,6 +85,13 @@ fn Mailbox.add(edit self, entry: [u8], edit spellings: Spellings) {
   if @originals.has(id) { panic("no other entry has this number") }
   @originals[id] = original
   @listed.push(Message { id, size: bytes.size, is_read, labels, links })
+}
+
+// Takeout's `From ` lines begin like "From 1601@xxx ".
+fn starts_as_takeout_does(entry: [u8]) -> Bool {
+  sender = entry[mboxrd.mark.size..]
+  digit_count = sender.skip(0, digits)
+  digit_count > 0 and sender[digit_count..].starts_with("@xxx ")
 }
 
 // Returns whether the message is read, and its labels apart from those that only give its state.
