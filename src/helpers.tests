@@ -60,6 +60,10 @@ pub fn guess_warning(name: Str, title: Str) -> Text {
   "refolder: warning: read the label \"{name}\" as {title}; if it's your own, use --rename\n"
 }
 
+pub const all_read_warning =
+  "refolder: warning: no message in the mbox is unread, so all mail counts as read; an export in "
+    + "another language needs --rename NAME=Unread, and renames for trash and spam too\n"
+
 // Returns an entry of an mbox. `fields` are more lines for its header.
 pub fn entry(labels: Str, fields: Str = "", body: Str = "Hi", minute: Int = 1) -> Text {
   more = if fields == "" { "" } else { "{fields}\n" }

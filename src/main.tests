@@ -7,7 +7,8 @@ import server/scenarios {
 }
 
 import ./helpers {
-  clash_refusal, completeness_refusal, entry, guess_warning, refusal, size_refusal, stray_refusal,
+  all_read_warning, clash_refusal, completeness_refusal, entry, guess_warning, refusal,
+  size_refusal, stray_refusal,
 }
 import ./model { Posted, Sample, check_against_model, check_mbox_against_model }
 
@@ -1275,5 +1276,45 @@ test "the refusal gives every such line, however many" with scenarios {
       "- --budget 1kB",
       input: entry("Unread") + "From a@b.c\n".repeat(2000) + "\n",
     ) == stray_refusal("lines {numbers}")
+  })
+}
+
+const german_report = """
+  Mail      3 messages in 2 conversations
+  Split     0 conversations, by drafts, trash or spam
+  Keywords  0 of 0
+  Space     362 B of 900 B, with 137 B for 2 copies
+
+  Label       Becomes            Complete  Found  Missing  Copies  Guests  Discarded
+  Inbox       folder INBOX           100%      2        0       2       0          0
+  Papierkorb  folder Papierkorb      100%      1        0       0       1          0
+  Ungelesen   folder Ungelesen       100%      1        0       0       0          0
+
+  """
+
+const translated_report = """
+  Mail      3 messages in 2 conversations
+  Split     1 conversation, by drafts, trash or spam
+  Keywords  0 of 0
+  Space     225 B of 900 B, with 0 B for 0 copies
+
+  Label  Becomes       Complete  Found  Missing  Copies  Guests  Discarded
+  Inbox  folder INBOX      100%      2        0       0       0          0
+  Trash  folder Trash      100%      1        0       0       0          0
+
+  """
+
+test "an export in German gets a warning until its unread label is renamed" with scenarios {
+  with_tool(() => {
+    entries = [
+      entry("Posteingang,Ungelesen", "Message-ID: <a@x>", "Rechnung", 1),
+      entry("Posteingang,Geöffnet", "Message-ID: <b@x>", "Hallo", 2),
+      entry("Papierkorb,Geöffnet", "Message-ID: <c@x>\nIn-Reply-To: <b@x>", "Werbung", 3),
+    ]
+    write_file("mail", entries.join("").replace("\n", "\r\n"))
+    command = "mail --budget 900 --keywords 0 --rename Posteingang=Inbox --rename Geöffnet=Opened"
+    expect run_command(command) == CommandResult { stdout: german_report, stderr: all_read_warning }
+    expect run_command("{command} --rename Ungelesen=Unread --rename Papierkorb=Trash")
+      == CommandResult { stdout: translated_report }
   })
 }
