@@ -4,7 +4,7 @@ import json { Json }
 import printf
 import unicode
 import server/scenarios { CommandResult, main_host, read_file, run_command, write_file }
-import ./helpers { completeness_refusal }
+import ./helpers { all_read_warning, completeness_refusal }
 
 // There are few ids and labels, so that duplicates, replies and overlaps are common.
 pub type Id = Int where 0 <= it <= 11
@@ -656,6 +656,7 @@ pub fn check_mbox_against_model(drawn: [Posted], options: Options) {
   manifest = expected_manifest(box, choices, spare)
   saved = read_file("out") else panic("no manifest")
   expect saved.lines().map(line => json.decode_strict<Filed>(line)) == manifest
+  expect run.stderr.count(all_read_warning) == if manifest.all(filed => filed.read) { 1 } else { 0 }
 
   files = expected_files(manifest, texts)
   directories = Set.of(files.map(file => file.0)).keys()
