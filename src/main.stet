@@ -136,6 +136,13 @@ fn check_mbox(mailbox: Mailbox) {
     fault = "a From line that isn't Takeout's starts a message with no {headers.labels_field}"
     fail ExportError { reason: "{noun} {numbers}: {fault}: put > before it if it's text" }
   }
+
+  if mailbox.listed.all(message => message.is_read) {
+    warn(
+      "no message in the mbox is unread, so all mail counts as read; an export in another "
+        + "language needs --rename NAME=Unread, and renames for trash and spam too"
+    )
+  }
 }
 
 // Also returns what the bytes come from, if that's known.
@@ -206,10 +213,13 @@ fn warn_of_guessed_bins(spellings: Spellings) {
   for bin in [Label.trash, :spam] {
     for name in spellings.names_of(bin) {
       if unicode.name_key(name) == unicode.name_key(bin.title()) { continue }
-      warning = "read the label \"{name}\" as {bin.title()}; if it's your own, use --rename"
-      Log.line("refolder: warning: {system.unquoted_line(warning)}")
+      warn("read the label \"{name}\" as {bin.title()}; if it's your own, use --rename")
     }
   }
+}
+
+fn warn(warning: Str) {
+  Log.line("refolder: warning: {system.unquoted_line(warning)}")
 }
 
 fn quoted_list(names: [Text]) -> Text { names.map(name => "\"{name}\"").join(", ") }
