@@ -64,6 +64,9 @@ pub const all_read_warning =
   "refolder: warning: no message in the mbox is unread, so all mail counts as read; an export in "
     + "another language needs --rename NAME=Unread, and renames for trash and spam too\n"
 
+pub const cut_off_warning =
+  "refolder: warning: the mbox doesn't end with an empty line, so it may be cut off\n"
+
 // Returns an entry of an mbox. `fields` are more lines for its header.
 pub fn entry(labels: Str, fields: Str = "", body: Str = "Hi", minute: Int = 1) -> Text {
   more = if fields == "" { "" } else { "{fields}\n" }

@@ -7,8 +7,8 @@ import server/scenarios {
 }
 
 import ./helpers {
-  all_read_warning, clash_refusal, completeness_refusal, entry, guess_warning, refusal,
-  size_refusal, stray_refusal,
+  all_read_warning, clash_refusal, completeness_refusal, cut_off_warning, entry, guess_warning,
+  refusal, size_refusal, stray_refusal,
 }
 import ./model { Posted, Sample, check_against_model, check_mbox_against_model }
 
@@ -1317,5 +1317,26 @@ test "an export in German gets a warning until its unread label is renamed" with
     expect run_command(command) == CommandResult { stdout: german_report, stderr: all_read_warning }
     expect run_command("{command} --rename Ungelesen=Unread --rename Papierkorb=Trash")
       == CommandResult { stdout: translated_report }
+  })
+}
+
+const cut_off_report = """
+  Mail      2 messages in 2 conversations
+  Split     0 conversations, by drafts, trash or spam
+  Keywords  0 of 5
+  Space     118 B of 900 B, with 0 B for 0 copies
+
+  Label  Becomes       Complete  Found  Missing  Copies  Guests  Discarded
+  House  folder House      100%      1        0       0       0          0
+  Inbox  folder INBOX      100%      1        0       0       0          0
+
+  """
+
+test "an mbox that stops in the middle of a line is planned, with a warning" with scenarios {
+  with_tool(() => {
+    input = entry("Inbox,Unread", "Message-ID: <a@x>", "Hello", 1)
+      + entry("House,Opened", "Message-ID: <b@x>", "The roof will co", 2).trim_end()
+    expect run_command("- --budget 900", input: input)
+      == CommandResult { stdout: cut_off_report, stderr: cut_off_warning }
   })
 }
