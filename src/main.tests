@@ -1340,3 +1340,23 @@ test "an mbox that stops in the middle of a line is planned, with a warning" wit
       == CommandResult { stdout: cut_off_report, stderr: cut_off_warning }
   })
 }
+
+test "wherever an mbox is cut, there's one warning unless that's just after an empty line"
+    with scenarios {
+  with_tool(() => {
+    // The second entry repeats the first, so it adds no message once it's whole.
+    first = entry("Unread").replace("\n", each("\n", "\r\n"))
+    second = entry("Unread").replace("\n", each("\n", "\r\n"))
+    for size in 0..=second.size {
+      input = first + second[..size]
+      is_whole = input.ends_with("\n") and input.lines().last() == ""
+      run = run_command("- --budget 1kB", input: input)
+      expect run.stderr.count(cut_off_warning) == if is_whole { 0 } else { 1 }
+
+      // These are enough to start an entry, but too little to be Takeout's line.
+      is_stray =
+        second[..size] is "From " | "From 1601@" | "From 1601@x" | "From 1601@xx" | "From 1601@xxx"
+      expect run.exit_code == if is_stray { 1 } else { 0 }
+    }
+  })
+}
