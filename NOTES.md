@@ -54,6 +54,8 @@ None.
 - If the export comes through a pipe, the manifest replaces only an earlier manifest or a blank file, since any other could have fed the pipe.
 - In an mbox, a `From ` line starts an entry if it looks like a separator, with a time and a year or just an address, or if it's between an empty line and a header field. Any other is text that wasn't quoted, and stays in its message.
 - An entry that lacks its empty line is taken whole.
+- An mbox that's cut off inside a `From ` line, as at `From 1601@x`, can end in a stray entry. It then gets the warning that it may be cut off, and is refused by rule 14.
+- An mbox with no X-Gmail-Labels gets its refusal and no warning.
 - A Message-ID is the first id in the first such field, without spaces or comments. One that's a single word with no angle brackets gets them, and so does such a link if it has an `@`.
 - In X-Gmail-Labels, a quote that isn't closed at the end of its label is part of the label.
 - A message with the label Unread stays unread even if that label is renamed, and then has the new label too.

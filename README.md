@@ -78,7 +78,7 @@ The options for labels can be repeated. It exits with 1 if the export has a bad 
 `-` reads it from standard input.
 
 ### An mbox
-An export that begins with `From ` is an mbox (mboxrd), with LF or CR LF. It may be larger than memory.
+An export that begins with `From ` is an mbox (mboxrd), with LF or CR LF. It may be larger than memory. If it doesn't end with an empty line, you get a warning that it may be cut off, and its last entry is taken as it is.
 - A message is the bytes between its `From ` line and the empty line that ends its entry, with one `>` of quoting undone. Content-Length is ignored. Entries that give the same bytes are one message, and all others differ.
 - A `From ` line is stray if it starts an entry after the first that has no X-Gmail-Labels field, and doesn't begin as Takeout's do: `From `, digits, `@xxx` and a space. It may be text that wasn't quoted, so the run is refused, and gives each such line's number. Put `>` before the line if it's text, or add `X-Gmail-Labels:` below it if it does start a message.
 - A message's id is its Message-ID. If it has none, or an earlier message took it, `#` and its entry's number are added, as in `<a@x>#7` or `#7`. Messages with one Message-ID share a conversation, and In-Reply-To and References give links.
@@ -119,7 +119,7 @@ These choices are greedy, so the plan may not be the best possible one. A millio
 - Other names of trash and spam, such as Deleted, Bulk or Papierkorb, need `--rename`. Until then they're ordinary labels, whose mail can follow its conversation into the inbox.
 - In JSON Lines, two messages with one id and one size count as one.
 - An unquoted `From ` line in a body still cuts its message in two, unnoticed, if it begins as Takeout's do, or if an X-Gmail-Labels field follows it before the next empty line. A piece of an export that was pasted into a message can do that.
-- A cut-off mbox can't be noticed, and nor can JSON Lines that are cut off at the end of a line. Check the report's count of messages.
+- An mbox that's cut off just after an empty line can't be noticed, even if that line is inside a message, and nor can JSON Lines that are cut off at the end of a line. Check the report's count of messages.
 - An export in another language needs renames, such as `--rename Ungelesen=Unread`. Without that one, all your mail counts as read, with a warning. The warning stops once any message is unread, so look in the report for the other names of Gmail's labels, such as Papierkorb, Posteingang, Geöffnet and Wichtig.
 - Memory has to hold the largest message twice, and about 1 kB for each of the others.
 - If the run is killed, as by Ctrl-C or a power cut, the hidden folder `.partial-tree-of-NAME` stays beside DIR, with some of your mail. Only you can read it, and the next delivery to DIR removes it.

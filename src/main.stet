@@ -130,6 +130,11 @@ fn check_mbox(mailbox: Mailbox) {
     fail ExportError { reason: "no message in the mbox has the field {headers.labels_field}" }
   }
 
+  // This comes before the next refusal, since a cut can leave a stray piece of a `From ` line.
+  if mailbox.may_be_cut_off {
+    warn("the mbox doesn't end with an empty line, so it may be cut off")
+  }
+
   if not mailbox.stray_lines.is_empty() {
     noun = if mailbox.stray_lines.size == 1 { "line" } else { "lines" }
     numbers = mailbox.stray_lines.map(number => "{number}").join(", ")

@@ -1341,6 +1341,13 @@ test "an mbox that stops in the middle of a line is planned, with a warning" wit
   })
 }
 
+test "only the last entry's empty line says whether an mbox is whole" with scenarios {
+  with_tool(() => {
+    input = entry("Unread").trim_end() + "\n" + entry("Work")
+    expect run_command("- --budget 1kB", input: input).stderr == ""
+  })
+}
+
 test "wherever an mbox is cut, there's one warning unless that's just after an empty line"
     with scenarios {
   with_tool(() => {

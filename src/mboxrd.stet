@@ -82,6 +82,8 @@ pub fn message_of(entry: [u8]) -> List<u8> {
   message
 }
 
+pub fn ends_with_empty_line(entry: [u8]) -> Bool { without_empty_line(entry).size < entry.size }
+
 fn without_empty_line(entry: [u8]) -> [u8] {
   if entry.ends_with("\n\n") { return entry[..entry.size - 1] }
   if entry.ends_with("\n\r\n") { entry[..entry.size - 2] } else { entry }

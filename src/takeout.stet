@@ -29,6 +29,7 @@ pub type Mailbox {
   pub readonly originals: Map<Text, Original> = Map(),  // By each message's id.
   pub readonly has_labels_field: Bool = false,
   pub readonly stray_lines: List<Size> = [],  // Where each entry starts that may be just text.
+  pub readonly may_be_cut_off: Bool = false,
   digests: Set<Digest> = Set(),
   entry_count: Size = 0,
   lines_read: Size = 0,
@@ -70,6 +71,7 @@ fn Mailbox.add(edit self, entry: [u8], edit spellings: Spellings) {
   @entry_count += 1
   @lines_read += entry.count(byte => byte == '\n')
   @bytes_read += entry.size
+  @may_be_cut_off = not mboxrd.ends_with_empty_line(entry)
   if not @digests.add(digest) { return }
 
   if header.labels is not none { @has_labels_field = true }
