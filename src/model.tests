@@ -25,6 +25,9 @@ pub table Tag | title: Str {
   in_trash    | "Trash/Keep"
   imap_sent   | "INBOX/Sent"
   like_junk   | "Jünk"
+  coded       | "Я"
+  longest     | "Work-Customers-Northern-Region-Orders-2019"
+  too_long    | "Work-Customers-Northern-Region-Returns-2019"
 }
 
 pub table Shelf | titles: Str {
@@ -98,6 +101,9 @@ fn Mail.is_binned(self) -> Bool { @labels.has("Trash") or @labels.has("Spam") }
 const fixed_roles: List<Text> = ["Trash", "Spam", "Drafts", "Starred"]
 const standard: List<Text> = fixed_roles + ["Inbox", "Sent", "Archive"]
 
+// Their keywords are coded or cut.
+const unreadable: List<Text> = ["Я", "Category Я", "Work-Customers-Northern-Region-Returns-2019"]
+
 fn labels_in(box: [Mail]) -> List<Text> { Set.of(box.flat_map(mail => mail.labels)).keys() }
 
 // Archive is a folder whatever its label becomes, since mail with no other one lives there.
@@ -123,6 +129,9 @@ fn Choices.keyword_of(self, label: Text) -> Text? {
     "Trash/Keep" => "Trash_Keep"
     "INBOX/Sent" => "INBOX_Sent"
     "Category X" => "Category_X"
+    "Category Я" => "Category_u042f"
+    "Я" => "u042f"
+    "Work-Customers-Northern-Region-Returns-2019" => "Work-Customers-Northern-Region-Returns-201"
     "x.y" => if @keywords.has("x_y") { "x_y_2" } else { "x_y" }
     else => label
   }
@@ -222,7 +231,7 @@ fn worth_of(box: [Mail], choices: Choices, label: Text, keeps_folders: Bool) -> 
 // Given the spare bytes, it gives up folders, but only until every copy fits.
 fn with_more_keywords(box: [Mail], take choices: Choices, limit: Int, spare: Int?) -> Choices {
   keeps_folders = spare is none
-  open = labels_in(box).filter(label => not standard.has(label) and not choices.pinned.has(label))
+  open = labels_in(box).filter(label => not (standard + unreadable + choices.pinned).has(label))
   while choices.keywords.size < limit {
     if spare is some(bytes) and bytes_of_every_copy(box, choices) <= bytes { break }
     (loss, _, best) = open
@@ -527,6 +536,7 @@ pub table Mark | title: Str {
   archived     | "archived"
   important    | "Important"
   category     | "Category X"
+  coded        | "Category Я"
 }
 
 // An entry of an mbox. Its sample's size picks its body, and `repeats` an earlier entry to repeat.
@@ -579,7 +589,8 @@ fn distinct_letters(letters: [Letter]) -> (List<Mail>, Map<Text, Text>) {
 type Stored = (Text, List<u8>, Text, List<Text>)
 
 fn directory_of(folder: Str) -> Text {
-  if folder == "INBOX" { "M" } else { "M/.{folder.replace("/", ".").replace("ü", "&APw-")}" }
+  if folder == "INBOX" { return "M" }
+  "M/.{folder.replace("/", ".").replace("ü", "&APw-").replace("Я", "&BC8-")}"
 }
 
 fn expected_files(manifest: [Filed], texts: Map<Text, Text>) -> List<Stored> {
@@ -633,7 +644,7 @@ pub fn check_mbox_against_model(drawn: [Posted], options: Options) {
 
   var (pin_arguments, pinned) = usable_pins(box, meanings, options)
   for label in labels_in(box) {
-    if label is "Important" | "Category X" and not pinned.pinned.has(label) {
+    if label is "Important" | "Category X" | "Category Я" and not pinned.pinned.has(label) {
       pinned.pinned.push(label)
       pinned.dropped.push(label)
     }

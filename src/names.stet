@@ -129,17 +129,31 @@ fn folder_level(level: Str) -> Text {
   if name.is_empty() { "_" } else { name }
 }
 
+// Whether a label's keyword would be whole, and have no code in place of a character.
+pub fn has_readable_keyword(label: Label) -> Bool {
+  plain = without_accents(label.title())
+  plain.is_ascii() and plain.size <= max_keyword_bytes
+}
+
 // A keyword has to be ASCII, so accents are dropped and other letters are written as their codes.
 fn keyword_name(title: Str) -> Text {
   var name = ""
-  for c in unicode.nfkd(title).chars {
+  for c in without_accents(title).chars {
     match c {
       'a'..='z' | 'A'..='Z' | '0'..='9' | '-' => name.push_char(c)
       '\u{0}'..='\u{7f}' => name.push('_')
-      '\u{300}'..='\u{36f}' => {}
       else => name.add("u{Int(c).hex(4)}")
     }
   }
 
   if name.is_empty() { "_" } else { name.first_bytes(max_keyword_bytes) }
+}
+
+fn without_accents(title: Str) -> Text {
+  var plain = ""
+  for c in unicode.nfkd(title).chars {
+    if c is not '\u{300}'..='\u{36f}' { plain.push_char(c) }
+  }
+
+  plain
 }

@@ -87,3 +87,28 @@ test "no two folders share a name, and no two keywords" (titles: List<(List<Piec
   expect folders[:trash] == "Trash"
     and not (folders.values() + keywords.values()).any(name => name.starts_with("Trash/"))
 }
+
+// `spelled` is how a keyword has to show the text.
+table Part  | text: Str      | spelled: Str   | is_coded: Bool {
+  word      | "Customers-20" | "Customers-20" | false
+  letter    | "x"            | "x"            | false
+  slash     | "/"            | "_"            | false
+  accented  | "é"            | "e"            | false
+  accent    | "\u{301}"      | ""             | false
+  ligature  | "ﬃ"            | "ffi"          | false
+  no_break  | "\u{a0}"       | "_"            | false
+  lookalike | "u0420"        | "u0420"        | false
+  sharp_s   | "ß"            | "u00df"        | true
+  cyrillic  | "й"            | "u0438"        | true
+  emoji     | "\u{1f4ec}"    | "u1f4ec"       | true
+}
+
+test "a keyword counts as readable just if it's whole and has no code" (parts: List<Part>) {
+  for padding in 1..=43 {
+    title = "a".repeat(padding) + parts.map(part => part.text).join("")
+    whole = "a".repeat(padding) + parts.map(part => part.spelled).join("")
+    expect keyword_name(title) == whole.first_bytes(42)
+    expect has_readable_keyword(:custom(title))
+      == (keyword_name(title) == whole and not parts.any(part => part.is_coded))
+  }
+}

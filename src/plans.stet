@@ -88,6 +88,13 @@ pub fn make(listed: [Message], server: Server, pins: Roles = Roles {}) -> Plan {
     result.names.keywords.size <= result.roles.keywords.size <= server.keyword_limit
   }
 
+  // A keyword is only cut or coded if the user asked for it.
+  claim if succeeds {
+    every label, _ in result.names.keywords {
+      pins.keywords.has(label) or names.has_readable_keyword(label)
+    }
+  }
+
   claim if succeeds { identical(result.roles.complete, pins.complete) }
 
   // What the user chose for a label stands, and planning makes no standard label a keyword.
