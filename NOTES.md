@@ -18,6 +18,7 @@ None.
 12. Messages of an mbox that differ in any byte are never taken for one.
 13. A label that I name with `--complete` has no message missing from its folder. Trash and spam count as discarded, not as missing.
 14. No piece of an mbox is planned as a message unless it comes first, or has Takeout's `From ` line or X-Gmail-Labels.
+15. I never get a cut or coded keyword unless I asked for it.
 
 ## Other rules
 - The export is an mbox if it begins with `From `, and otherwise JSON Lines. Where lines of one message disagree, the side that loses least wins: unread over read, and kept over trash or spam.
@@ -43,7 +44,7 @@ None.
 - A label is named by itself, and a folder's name is never cut, though a server may refuse a very long one. So `work/Tax` isn't put under `Work`, `Inbox/Tax` isn't respelled to `INBOX/Tax`, and if `a.b` has to become `a_b_2`, then `a.b/c` lands under the other label's `a_b`.
 - In a folder's name, `_` replaces `. * % \ "`, control characters, a leading `#` or `~`, and an empty level.
 - A label such as Trash/Keep becomes the folder _Trash/Keep, so that emptying the trash can't take it.
-- A keyword is ASCII and cut to 42 bytes. It's never Junk, NonJunk or NotJunk, which mail clients act on.
+- A keyword is ASCII, and its 42 bytes don't count a number that it gets in a clash. It's never Junk, NonJunk or NotJunk, which mail clients act on.
 - Names that clash get `_2`, `_3` and so on.
 - Trash, Spam, Drafts and Starred can't be given another role. An option that names a label which no message has is refused.
 - A rename goes by the export's spelling, so `--rename Sent=Mine` doesn't match `[Gmail]/Sent Mail`. It doesn't rename the labels nested under it.

@@ -108,7 +108,7 @@ Each home and each copy is a file of its own in `cur`, whose time is the date on
 The Maildir is built in a hidden folder beside DIR, and only gets its name once all of it is on the disk.
 
 ## How it decides
-1. **Keywords** go to the labels that cut across others, and so save the most copies. A label that mostly stands alone stays a folder, unless space is short and a keyword is left over. Leftover keywords are spent only until every copy fits. Inbox, Sent, Drafts, Archive, Trash and Spam stay folders, and Starred becomes the `\Flagged` flag, which uses no keyword.
+1. **Keywords** go to the labels that cut across others, and so save the most copies. A label that mostly stands alone stays a folder, unless space is short and a keyword is left over. Leftover keywords are spent only until every copy fits. Inbox, Sent, Drafts, Archive, Trash and Spam stay folders, and Starred becomes the `\Flagged` flag, which uses no keyword. A label also stays a folder, however short space is, if its keyword would be cut to 42 bytes or have a code such as `u0420` for a character. A dropped accent or a `_` is fine. That goes by its name after renames, so give it a short Latin name, or ask for the keyword with `--as-keyword`.
 2. **Homes.** A conversation lives in the folder that most of its messages are labeled with, or in Archive if there's none. It lives in Sent only if you sent all of it. Trash, spam and drafts stay in their own folders, and have no say in where the rest goes.
 3. **Copies** put messages into their other labels' folders while there's room. Those for `--complete` are all made first. Next come those that raise a label's percentage most for their bytes, so a label tends to miss its largest messages. Trash and spam are never copied.
 
@@ -148,6 +148,7 @@ The proofs are about the plan. They start once the export and the options have b
 - No two labels share a folder or a keyword. The names for your own labels differ even on a server that ignores case.
 - Trash and spam get the folders `Trash` and `Junk`, and nothing else does.
 - The manifest uses no more keywords than the server offers.
+- Planning only picks a keyword by itself if the label passes a check that it would be readable. It's only tested that this check rules out just the cut and coded ones.
 
 **The manifest and the report**
 - Apart from the Maildir, the only thing that's saved is the plan's whole manifest, which has one line for each message. A line reads back with the planned id, size, read state, flag, home, copies and keywords.

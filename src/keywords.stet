@@ -4,6 +4,7 @@ import ./conversations { Conversation }
 import ./homes { Candidate }
 import ./labels { Label }
 import ./messages { LabelSizes }
+import ./names
 import ./roles { Roles }
 
 // A keyword is worth the copies that it saves. With `keep_folders`, each message that it would
@@ -16,7 +17,7 @@ fn Goal.is_met(self, saved_bytes: i128) -> Bool {
 }
 
 // Adds keywords one at a time, the one that's worth most first, until the goal is met or none is
-// worth anything.
+// worth anything. A label stays a folder if its keyword would be cut or coded.
 pub fn choose(
   edit roles: Roles,
   conversations: [Conversation],
@@ -32,6 +33,11 @@ pub fn choose(
     }
   }
 
+  claim every label in roles.keywords {
+    (old roles).keywords.has(label) or names.has_readable_keyword(label)
+  }
+
+  readable = sizes.keys().filter(label => names.has_readable_keyword(label))
   var contests = conversations.map(conversation => homes.candidates(conversation, roles, sizes))
 
   // A label is first taken to need a copy of every message, and then corrected where it's the home.
@@ -45,7 +51,7 @@ pub fn choose(
   // Bytes are counted in the same way, so that no keyword needs a new plan to see whether it fits.
   var saved_bytes: i128 = 0
   while roles.keywords.size < limit and not goal.is_met(saved_bytes) {
-    keyword = worthiest(worth, roles, sizes) else break
+    keyword = worthiest(readable, worth, roles, sizes) else break
     roles.keywords.add(keyword)
     saved_bytes += sizes[keyword].bytes
     for at in entered.get(keyword) else continue {
@@ -75,7 +81,7 @@ fn correction(candidates: [Candidate], goal: Goal) -> (Label, Int)? {
 fn bytes_at_home(candidates: [Candidate]) -> i128 { candidates.first()?.bytes else 0 }
 
 // A tie goes to the rarer label, so that the broader one stays a folder.
-fn worthiest(worth: Map<Label, Int>, roles: Roles, sizes: LabelSizes) -> Label? {
-  open = worth.keys().filter(label => roles.is_open_to_choice(label) and worth[label] > 0)
+fn worthiest(labels: [Label], worth: Map<Label, Int>, roles: Roles, sizes: LabelSizes) -> Label? {
+  open = labels.filter(label => roles.is_open_to_choice(label) and worth[label] > 0)
   open.min_by(label => (-worth[label], sizes[label].count, label.title()))
 }
