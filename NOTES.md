@@ -24,6 +24,7 @@ None.
 - The export is an mbox if it begins with `From `, and otherwise JSON Lines. Where lines of one message disagree, the side that loses least wins: unread over read, and kept over trash or spam.
 - A message that one line has as a draft and another as sent lives in Drafts, with no warning, unless that draft is in trash or spam.
 - Blank lines in the export are skipped, and so is a byte-order mark at its start.
+- JSON Lines are only read as far as their first bad line. One that runs to 1 MB and doesn't begin with `{` is refused there, with "must be an object".
 - Ids in JSON Lines are compared exactly, so `<a@x>` and `a@x` differ. A blank link is no link.
 - Links join messages through ids that the export lacks, and through trash, spam and drafts.
 - Labels that differ only in case, outer spaces or Unicode form are one label, spelled as it first appears. Case follows Unicode's folding, so Maße and Masse are one label too.

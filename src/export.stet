@@ -18,31 +18,84 @@ data Line is Json {
 
 pub data InvalidLine { number: Int, reason: Text }
 
-// Returns a message for each line, so one that's listed twice is returned twice.
-pub fn parse(export: [u8], edit spellings: Spellings) -> List<Message> {
+const byte_order_mark = "\u{feff}"
+
+// Once a line is this long, it's only read further if it may be a JSON object.
+const long_line_bytes = 1_000_000
+
+// Returns a message for each line, so one that's listed twice is returned twice. It holds only one
+// line at a time. `source` returns the next chunk of the export, or none at its end.
+pub fn parse<E>(edit spellings: Spellings, source: fn() -> List<u8>? fails E) -> List<Message> {
   claim if succeeds {
     every message in result { message.has_each_label_once() }
   }
 
-  // No line is skipped unless it's blank. A leading byte-order mark is no part of the first.
+  // No line is skipped unless it's blank.
   claim if succeeds {
-    unmarked = if export.starts_with("\u{feff}") { export[3..] } else { export }
-    result.size == unmarked.parts('\n').count(text => text.trim().size > 0)
+    last next_chunk returned none and result.size == message_count(bytes_read().parts('\n'))
   }
 
-  var listed = List<Message>(), number = 0
-  content = export.strip_prefix("\u{feff}") else export
-  for text in content.split('\n') {
-    number += 1
-    if text.trim().is_empty() { continue }
+  var parser = Parser {}
+  while next_chunk(source) is some(chunk) { parser.add(chunk, edit spellings) }
+  parser.end_line(edit spellings)
+  parser.listed
+}
+
+// A claim can name this function's calls, but not those of `source`.
+fn next_chunk<E>(source: fn() -> List<u8>? fails E) -> List<u8>? { source() }
+
+spec fn bytes_read() -> [u8] {
+  next_chunk.calls.flat_map(call => if call.result is some(some(chunk)) { chunk } else { [] })
+}
+
+// A leading byte-order mark is no part of the first line.
+spec fn message_count(lines: [[u8]]) -> Int {
+  first = lines.first() else return 0
+  unmarked = if first.starts_with("\u{feff}") { first[3..] } else { first }
+  ([unmarked] + lines[1..]).count(text => text.trim().size > 0)
+}
+
+// The messages so far, and the line that hasn't ended yet.
+type Parser { listed: List<Message> = [], line: List<u8> = [], number: Int = 1 }
+
+fn Parser.add(edit self, chunk: [u8], edit spellings: Spellings) {
+  var rest = chunk
+  loop {
+    (piece, after) = rest.cut('\n')
+    @extend_line(piece)
+    rest = after else return
+    @end_line(edit spellings)
+  }
+}
+
+// A file that's no export, such as an archive, may have no line end in gigabytes.
+fn Parser.extend_line(edit self, piece: [u8]) {
+  was_short = @line.size < long_line_bytes
+  @line.extend(piece)
+  if was_short
+      and @line.size >= long_line_bytes
+      and not may_start_object(@line[..long_line_bytes]) {
+    fail InvalidLine { number: @number, reason: "must be an object" }
+  }
+}
+
+fn may_start_object(start: [u8]) -> Bool {
+  first = start.first_where(byte => not byte.is_space() and not byte_order_mark.bytes.has(byte))
+  first is none or first == '{'
+}
+
+fn Parser.end_line(edit self, edit spellings: Spellings) {
+  text = if @number == 1 { @line.strip_prefix(byte_order_mark) else @line[..] } else { @line[..] }
+  if not text.trim().is_empty() {
     line = json.decode_strict<Line>(text, ignores_unknown_names: true) catch e {
-      fail InvalidLine { number, reason: "{e}" }
+      fail InvalidLine { number: @number, reason: "{e}" }
     }
 
-    listed.push(line.to_message(edit spellings))
+    @listed.push(line.to_message(edit spellings))
   }
 
-  listed
+  @line.clear()
+  @number += 1
 }
 
 fn Line.to_message(self, edit spellings: Spellings) -> Message {

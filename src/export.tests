@@ -1,6 +1,10 @@
-fn parsed(export: [u8]) -> List<Message> {
-  var spellings = Spellings()
-  parse(export, edit spellings)
+fn parsed(export: [u8], chunk_size: Size = 65_536) -> List<Message> {
+  var spellings = Spellings(), at: Size = 0
+  parse(edit spellings, () => {
+    chunk = copy export[at..].first_items(chunk_size)
+    at += chunk.size
+    if chunk.is_empty() { none } else { chunk }
+  })
 }
 
 const full_line = `{"id":"c","size":7,"read":true,"labels":["Work","work","INBOX"],"in_reply_to":"b","references":["a"],"subject":"Hi"}`
@@ -65,4 +69,34 @@ test "a byte-order mark changes nothing about how an export is read" (pieces: Li
   }
 
   expect parsed("\u{feff}{export}") == listed
+}
+
+test "it doesn't matter where the chunks end" (pieces: List<Piece>, is_marked: Bool, size: u8) {
+  export = (if is_marked { "\u{feff}" } else { "" }) + pieces.map(piece => piece.text).join("")
+  chunk_size = each(1, Int(size) + 2)
+  listed = parsed(export) catch InvalidLine(line) {
+    expect parsed(export, chunk_size) fails InvalidLine { number: line.number, reason: line.reason }
+    return
+  }
+
+  expect parsed(export, chunk_size) == listed
+}
+
+test "a good line may be long, and so may a blank one" {
+  padding = " ".repeat(2_000_000)
+  start = each("", " \t\r", "\u{feff}", "\u{feff} ", padding)
+  long_line = start + full_line.replace("Hi", padding)
+  expect parsed("{long_line}\n\u{c}{padding}\n{long_line}").size == 2
+}
+
+test "what's no export is refused before much of it is read" {
+  (start, number) =
+    each(("PK", 1), ("PK\n", 1), ("[", 1), (" \u{feff}x", 1), ("{full_line}\n\n", 3))
+  var spellings = Spellings(), chunk_count = 0
+  expect parse(edit spellings, () => {
+    chunk_count += 1
+    if chunk_count == 1 { return copy start.bytes }
+    if chunk_count > 20 { panic("2 MB have been read") }
+    copy "0\{".repeat(50_000).bytes
+  }) fails InvalidLine { number: number, .. }
 }

@@ -114,9 +114,13 @@ fn read_export(options: Options, edit spellings: Spellings) -> Export {
   var (input, source) = open_source(options.export)
   _ = input.fill(mboxrd.mark.size)
   if not input.buffered().starts_with(mboxrd.mark) {
-    bytes = input.read_all()
+    listed = export.parse(edit spellings, () => input.next()) catch export.InvalidLine(line) {
+      refuse_to_overwrite(options.manifest, source)  // A wrong option comes before a bad line.
+      fail line
+    }
+
     refuse_to_overwrite(options.manifest, source)
-    return Export { listed: export.parse(bytes, edit spellings), originals: none }
+    return Export { listed, originals: none }
   }
 
   mailbox = takeout.parse(edit spellings, () => input.next())

@@ -1426,3 +1426,16 @@ test "that goes by its name after renames, and the user may still ask for such a
       == CommandResult { stdout: asked_for_report }
   })
 }
+
+test "a zip archive that's named by mistake is refused at its first line" with scenarios {
+  with_tool(() => {
+    write_file(
+      "takeout.zip",
+      "PK\u{3}\u{4}\u{14}\u{8}\u{8}Takeout/Mail/All mail.mbox\n" + entry("Inbox", body: "Hello"),
+    )
+    expect run_command("takeout.zip --budget 900")
+      == refusal(1, "line 1: must be JSON, but has a syntax error at byte 0")
+    expect run_command("takeout.zip --budget 900 -o takeout.zip")
+      == refusal(2, "the manifest would overwrite the export")
+  })
+}
