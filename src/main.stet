@@ -353,15 +353,23 @@ const private_tree = system.TreeOptions {
   mode: 0o600,
 }
 
+// `save_tree` keeps the room for what it's handed, so a large message goes to it in pieces.
+const piece_bytes = 1 << 20
+
 // Builds the Maildir beside `dir`, syncs it, and only then gives it that name.
 fn write_tree(dir: Path, items: [Item], mbox: Mbox, options: Options) {
-  var next = 0, contents: List<u8>? = none, is_built = false
+  var next = 0, contents = List<u8>(), written: Size = 0, is_built = false
   undated = file_trees.save_tree(dir, private_tree, none, keep_times: true, (_, out) => {
-    if contents.take() is some(bytes) {
-      out.extend(bytes)
+    if written < contents.size {
+      piece = contents[written..].first_items(piece_bytes)
+      out.extend(piece)
+      written += piece.size
       return :bytes
     }
 
+    // This frees one message before the next is read.
+    contents = []
+    written = 0
     item = items.get(next) else {
       mbox.refuse_if_changed(options)
       is_built = true

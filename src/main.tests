@@ -1439,3 +1439,19 @@ test "a zip archive that's named by mistake is refused at its first line" with s
       == refusal(2, "the manifest would overwrite the export")
   })
 }
+
+test "a message that's written in pieces arrives whole, and so do its copy and the next"
+    with scenarios {
+  with_tool(() => {
+    size = each(piece_bytes, piece_bytes + 1, 2 * piece_bytes)
+    header = "X-Gmail-Labels: Inbox,Sent\n\n"
+    body = "0123456".repeat(size / 7).first_bytes(size - header.size - 1)
+    write_file("mail", entry("Inbox,Sent", body: body) + entry("Work"))
+    expect run_command("mail --budget 1GB --maildir M").exit_code == 0
+    for path in ["M/cur/1583139660.M1.refolder:2,S", "M/.Sent/cur/1583139660.M2.refolder:2,S"] {
+      expect read_file(path) == "{header}{body}\n"
+    }
+
+    expect read_file("M/.Work/cur/1583139660.M3.refolder:2,S") == "X-Gmail-Labels: Work\n\nHi\n"
+  })
+}

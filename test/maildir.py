@@ -33,7 +33,7 @@ def make_mbox():
             if rng.random() < 0.5:
                 header += f"In-Reply-To: <{number - 1}@x>\r\n"
             noise = rng.randbytes(int(rng.lognormvariate(8, 1.5)))
-            zeros = bytes(200_000 if number == 1 else 0)
+            zeros = bytes({1: 200_000, 2: 3_500_000}.get(number, 0))
             message = header.encode() + b"\r\nFrom me\r\n>From you\r\n" + noise + b"\r\n" + zeros + b"\n"
             date = 1_000_000_000 + number * 100
             mail[f"<{number}@x>"] = (hashlib.sha256(message).digest(), date, "Unread" not in labels)
