@@ -114,6 +114,23 @@ The Maildir is built in a hidden folder beside DIR, and only gets its name once 
 
 These choices are greedy, so the plan may not be the best possible one. A million messages take about 5 seconds and 1 GB of memory to plan from JSON Lines. An mbox of 10 GB with 200,000 messages took 14 seconds to plan, and a minute and 0.3 GB to deliver.
 
+## Memory
+Allow 20 MB, the largest message or line of JSON twice, and then:
+- 1.5 kB for each message.
+- 350 bytes for each id in a message's References or In-Reply-To, if ids have 68 bytes, as Gmail's do. A reply usually lists all of its thread's earlier ids, so long threads can take far more than all the rest.
+- With `--maildir`, 0.5 kB for each home and each copy.
+
+[slow/memory.py](slow/memory.py) measured these peaks. Each message that's delivered there gets a copy or two.
+
+| Export | To plan | To deliver |
+|-|-:|-:|
+| An mbox of 100,000 tiny messages, with no replies | 139 MB | 202 MB |
+| The same in threads of 20, each with its thread's earlier ids in References | 438 MB | 454 MB |
+| The same in threads of 100 | 1,736 MB | 1,765 MB |
+| An mbox with a message of 100 MB | 202 MB | 202 MB |
+| 50,000 lines of JSON, each with an ignored field of 20 kB | 40 MB | |
+| A zip archive of 2 GB, which is refused | under 20 MB | |
+
 ## Limits
 - A lone label of your own called Bin or Junk is only warned about. Rename it, or its mail is filed as trash or spam.
 - Other names of trash and spam, such as Deleted, Bulk or Papierkorb, need `--rename`. Until then they're ordinary labels, whose mail can follow its conversation into the inbox.
@@ -121,7 +138,6 @@ These choices are greedy, so the plan may not be the best possible one. A millio
 - An unquoted `From ` line in a body still cuts its message in two, unnoticed, if it begins as Takeout's do, or if an X-Gmail-Labels field follows it before the next empty line. A piece of an export that was pasted into a message can do that.
 - An mbox that's cut off just after an empty line can't be noticed, even if that line is inside a message, and nor can JSON Lines that are cut off at the end of a line. Check the report's count of messages.
 - An export in another language needs renames, such as `--rename Ungelesen=Unread`. Without that one, all your mail counts as read, with a warning. The warning stops once any message is unread, so look in the report for the other names of Gmail's labels, such as Papierkorb, Posteingang, Geöffnet and Wichtig.
-- Memory has to hold the largest message twice, and about 1 kB for each of the others.
 - If the run is killed, as by Ctrl-C or a power cut, the hidden folder `.partial-tree-of-NAME` stays beside DIR, with some of your mail. Only you can read it, and the next delivery to DIR removes it.
 - A kill or a failing disk at the very end can leave the whole Maildir with the old manifest. Run the command again without `--maildir` to get the new one.
 - A folder whose name is too long for the disk, or begins with `partial-tree-`, can't be written. Rename its label.

@@ -13,8 +13,8 @@ MB = 1_000_000
 overruns = []
 
 
-def promised(messages, largest=0):
-    return 20 * MB + 2 * largest + 1_000 * messages
+def promised(messages, largest=0, links=0, files=0):
+    return 20 * MB + 2 * largest + 1_500 * messages + 350 * links + 500 * files
 
 
 def entry(labels, fields=""):
@@ -83,7 +83,9 @@ for sizes in [100], [60, 100, 1, 100], [70, 130]:
     measure("delivering them with copies", large_messages(sizes), limit, DELIVER)
 
 for length in 1, 20, 100:
-    measure(f"threads of {length}", threads(100_000, length), promised(100_000))
-    measure("delivering them with copies", threads(100_000, length), promised(100_000), DELIVER)
+    links = 100_000 * (length - 1) // 2
+    measure(f"threads of {length}", threads(100_000, length), promised(100_000, links=links))
+    limit = promised(100_000, links=links, files=200_000)
+    measure("delivering them with copies", threads(100_000, length), limit, DELIVER)
 
 sys.exit(f"too much memory: {', '.join(overruns)}" if overruns else 0)
