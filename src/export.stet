@@ -36,7 +36,12 @@ pub fn parse<E>(edit spellings: Spellings, source: fn() -> List<u8>? fails E) ->
   }
 
   var parser = Parser {}
-  while next_chunk(source) is some(chunk) { parser.add(chunk, edit spellings) }
+  while next_chunk(source) is some(chunk) {
+    invariant parser.bytes == bytes_read()
+
+    parser.add(chunk, edit spellings)
+  }
+
   parser.end_line(edit spellings)
   parser.listed
 }
@@ -56,11 +61,23 @@ spec fn message_count(lines: [[u8]]) -> Int {
 }
 
 // The messages so far, and the line that hasn't ended yet.
-type Parser { listed: List<Message> = [], line: List<u8> = [], number: Int = 1 }
+type Parser {
+  listed: List<Message> = [],
+  line: List<u8> = [],
+  number: Int = 1,
+  bytes: ProofOnly<List<u8>> = proof_only([]),
+}
+  claim @bytes.parts('\n').size == @number and @bytes.parts('\n')[@number - 1] == @line
+  claim @listed.size == message_count(@bytes.parts('\n')[..@number - 1])
+  claim every message in @listed { message.has_each_label_once() }
 
 fn Parser.add(edit self, chunk: [u8], edit spellings: Spellings) {
+  claim if succeeds { @bytes == old @bytes + chunk }
+
   var rest = chunk
   loop {
+    invariant @bytes + rest == old @bytes + chunk
+
     (piece, after) = rest.cut('\n')
     @extend_line(piece)
     rest = after else return
@@ -70,13 +87,25 @@ fn Parser.add(edit self, chunk: [u8], edit spellings: Spellings) {
 
 // A file that's no export, such as an archive, may have no line end in gigabytes.
 fn Parser.extend_line(edit self, piece: [u8]) {
+  proved require not piece.has('\n')
+  claim @bytes == old @bytes + piece
+
+  proof extends_last_line(@bytes, piece)
   was_short = @line.size < long_line_bytes
   @line.extend(piece)
+  @bytes = proof_only(@bytes + piece)
   if was_short
       and @line.size >= long_line_bytes
       and not may_start_object(@line[..long_line_bytes]) {
     fail InvalidLine { number: @number, reason: "must be an object" }
   }
+}
+
+proof fn extends_last_line(bytes: [u8], piece: [u8]) {
+  require not piece.has('\n')
+
+  spec lines = bytes.parts('\n')
+  claim (bytes + piece).parts('\n') == lines[..lines.size - 1] + [lines[lines.size - 1] + piece]
 }
 
 fn may_start_object(start: [u8]) -> Bool {
@@ -85,6 +114,10 @@ fn may_start_object(start: [u8]) -> Bool {
 }
 
 fn Parser.end_line(edit self, edit spellings: Spellings) {
+  claim if succeeds {
+    @bytes == old @bytes + ['\n'] and @listed.size == message_count((old @bytes).parts('\n'))
+  }
+
   text = if @number == 1 { @line.strip_prefix(byte_order_mark) else @line[..] } else { @line[..] }
   if not text.trim().is_empty() {
     line = json.decode_strict<Line>(text, ignores_unknown_names: true) catch e {
@@ -96,6 +129,7 @@ fn Parser.end_line(edit self, edit spellings: Spellings) {
 
   @line.clear()
   @number += 1
+  @bytes = proof_only(@bytes + ['\n'])
 }
 
 fn Line.to_message(self, edit spellings: Spellings) -> Message {

@@ -34,7 +34,9 @@ pub fn choose(
   }
 
   claim every label in roles.keywords {
-    (old roles).keywords.has(label) or names.has_readable_keyword(label)
+    if names.has_readable_keyword(label) returns is_readable {
+      is_readable or (old roles).keywords.has(label)
+    }
   }
 
   readable = sizes.keys().filter(label => names.has_readable_keyword(label))
@@ -51,6 +53,10 @@ pub fn choose(
   // Bytes are counted in the same way, so that no keyword needs a new plan to see whether it fits.
   var saved_bytes: i128 = 0
   while roles.keywords.size < limit and not goal.is_met(saved_bytes) {
+    invariant every label in roles.keywords {
+      (old roles).keywords.has(label) or readable.has(label)
+    }
+
     keyword = worthiest(readable, worth, roles, sizes) else break
     roles.keywords.add(keyword)
     saved_bytes += sizes[keyword].bytes

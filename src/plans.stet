@@ -90,8 +90,10 @@ pub fn make(listed: [Message], server: Server, pins: Roles = Roles {}) -> Plan {
 
   // A keyword is only cut or coded if the user asked for it.
   claim if succeeds {
-    every label, _ in result.names.keywords {
-      pins.keywords.has(label) or names.has_readable_keyword(label)
+    every label in result.roles.keywords {
+      if names.has_readable_keyword(label) returns is_readable {
+        is_readable or pins.keywords.has(label)
+      }
     }
   }
 
@@ -119,6 +121,12 @@ pub fn make(listed: [Message], server: Server, pins: Roles = Roles {}) -> Plan {
   if excess > 0 and roles.keywords.size < server.keyword_limit {
     keywords.choose(edit roles, grouped.all, sizes, server.keyword_limit, :save_bytes(excess))
     planned = send_home(merged, grouped, roles, sizes)
+  }
+
+  prove every label in roles.keywords {
+    if names.has_readable_keyword(label) returns is_readable {
+      is_readable or pins.keywords.has(label)
+    }
   }
 
   prove required_bytes(planned, roles) == required_bytes(planned, pins) by {
