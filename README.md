@@ -188,4 +188,4 @@ The proofs are about the plan. They start once the export and the options have b
 - The lines above the report's table, its Becomes column, its order and its layout, that it's printed, the warnings, and each refusal's words and exit code.
 - That the manifest's text reaches the file that you named, whole or not at all, and never replaces the export.
 
-The tests compare the whole manifest, report and Maildir with a slow model, on generated mailboxes with generated options and labels that need respelling. They also cut the power, fail the disk and change the mbox as the command writes. They plan 100,000 messages, and deliver 5,000 to a real disk. No test runs Dovecot itself. It isn't proved that the command never panics: some indexes and counts are checked as it runs.
+The tests compare the whole manifest, report and Maildir with a slow model, on generated mailboxes with generated options and labels that need respelling. They also cut the power, fail the disk and change the mbox as the command writes. They plan 100,000 messages, and deliver 5,000 to a real disk. Memory is only measured by hand, with `PROGRAM=tmp/refolder slow/memory.py`. No test runs Dovecot itself. It isn't proved that the command never panics: some indexes and counts are checked as it runs.

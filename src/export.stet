@@ -60,7 +60,7 @@ spec fn message_count(lines: [[u8]]) -> Int {
   ([unmarked] + lines[1..]).count(text => text.trim().size > 0)
 }
 
-// The messages so far, and the line that hasn't ended yet.
+// The messages so far, and the line that hasn't ended yet. `bytes` is all that has been read.
 type Parser {
   listed: List<Message> = [],
   line: List<u8> = [],
