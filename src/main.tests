@@ -5,18 +5,50 @@ import server/scenarios {
   CommandResult, check_all_or_nothing, check_concurrent, main_host, read_file, run_command,
   write_file,
 }
-
 import ./helpers {
   all_read_warning, clash_refusal, completeness_refusal, cut_off_warning, entry, guess_warning,
   refusal, size_refusal, stray_refusal,
 }
 import ./model { Posted, Sample, check_against_model, check_mbox_against_model }
 
-const mail = [
+pub const mail = [
   `{"id":"a","size":100,"read":true,"labels":["Work","Tax 2026"]}`,
   `{"id":"b","size":20,"read":false,"labels":["Work","Sent","Starred"],"in_reply_to":"a"}`,
   `{"id":"c","size":30,"read":true,"labels":["Work","Trash"],"in_reply_to":"b"}`,
 ].join("\n")
+
+// Runs a scene on a machine that has the command, and `mail` in a file of that name.
+pub fn with_tool(scene: fn()) {
+  scenarios.run(main, autostart: false, files: [("mail", mail)], scene)
+}
+
+// Returns an export of 10-byte messages that have these labels, separated by commas.
+pub fn export_of(labels: [Str]) -> Text {
+  List
+    .filled_by(labels.size, at => {
+      names = json.encode(labels[at].split(',').map(name => "{name}"))
+      `{"id":"` + "m{at}" + `","size":10,"read":true,"labels":` + names + "}\n"
+    })
+    .join("")
+}
+
+// Returns a label's row in the report, without its padding.
+pub fn row_of(title: Str, options: Str) -> Text? {
+  printed = run_command("mail --budget 1kB {options}").stdout
+  row = try printed.lines().first_where(line => line.starts_with("{title}  "))
+  row.words().list().join(" ")
+}
+
+// Returns every file on the disk, even in hidden folders.
+pub fn all_files() -> Map<Text, List<u8>> { main_host().edit_disk(disk => copy disk.files) }
+
+pub fn has_folder(path: Str) -> Bool { main_host().edit_disk(disk => disk.is_folder(path)) }
+
+// Returns the files below a folder, by their paths inside it.
+pub fn files_in(folder: Str) -> Map<Text, List<u8>> {
+  inside = all_files().filter((path, _) => path.starts_with("{folder}/"))
+  Map.of_pairs(inside.map((path, bytes) => ("{path[folder.size..]}", copy bytes)))
+}
 
 const roomy_report = """
   Mail      3 messages in 1 conversation
@@ -48,10 +80,6 @@ const tight_report = """
   Work      folder Work          100%      2        0       0       0          1
 
   """
-
-fn with_tool(scene: fn()) {
-  scenarios.run(main, autostart: false, files: [("mail", mail)], scene)
-}
 
 test "the export comes from a file or from standard input" with scenarios {
   with_tool(() => {
@@ -290,13 +318,6 @@ test "an export with no messages is refused, and the manifest stays as it was" w
   })
 }
 
-// Returns a label's row in the report, without its padding.
-fn row_of(title: Str, options: Str) -> Text? {
-  printed = run_command("mail --budget 1kB {options}").stdout
-  row = try printed.lines().first_where(line => line.starts_with("{title}  "))
-  row.words().list().join(" ")
-}
-
 test "the user may choose what a label becomes" with scenarios {
   with_tool(() => {
     expect row_of("Tax 2026", "--as-folder 'tax 2026'") == "Tax 2026 folder Tax 2026 100% 1 0 0 1 0"
@@ -326,16 +347,6 @@ test "a label can be renamed, if it exists and gets one new name" with scenarios
     expect run_command("mail --budget 1kB --rename {each("Work=", "Work=A --rename Work=B")}")
       == refusal(2, `--rename needs exactly one new name for "Work"`)
   })
-}
-
-// Returns an export of 10-byte messages that have these labels, separated by commas.
-fn export_of(labels: [Str]) -> Text {
-  List
-    .filled_by(labels.size, at => {
-      names = json.encode(labels[at].split(',').map(name => "{name}"))
-      `{"id":"` + "m{at}" + `","size":10,"read":true,"labels":` + names + "}\n"
-    })
-    .join("")
 }
 
 test "a label of my own called Bin or Junk is refused beside the real one" with scenarios {
@@ -739,9 +750,6 @@ const trip_report = """
 
   """
 
-// Returns every file on the disk, even in hidden folders.
-fn all_files() -> Map<Text, List<u8>> { main_host().edit_disk(disk => copy disk.files) }
-
 test "an mbox is delivered once, and only if the budget holds it" with scenarios {
   with_tool(() => {
     write_file("mail", trip.join(""))
@@ -795,18 +803,11 @@ test "a Maildir needs an mbox that's named, and at most 26 keywords" with scenar
 }
 
 const pair = entry("Inbox,Tax", body: "One") + entry("Work", body: "Two")
+
 const move = "mail --budget 1kB --maildir M -o out"
 
 fn with_pair(scene: fn()) {
   scenarios.run(main, autostart: false, files: [("mail", pair), ("out", "old")], scene)
-}
-
-fn has_folder(path: Str) -> Bool { main_host().edit_disk(disk => disk.is_folder(path)) }
-
-// Returns the files below a folder, by their paths inside it.
-fn files_in(folder: Str) -> Map<Text, List<u8>> {
-  inside = all_files().filter((path, _) => path.starts_with("{folder}/"))
-  Map.of_pairs(inside.map((path, bytes) => ("{path[folder.size..]}", copy bytes)))
 }
 
 test "whatever fails, the Maildir is whole or absent" with scenarios {
