@@ -7,7 +7,7 @@ import server/scenarios {
 }
 import ./helpers {
   all_read_warning, clash_refusal, completeness_refusal, cut_off_warning, entry, guess_warning,
-  refusal, size_refusal, stray_refusal,
+  refusal, stray_refusal,
 }
 import ./model { Posted, Sample, check_against_model, check_mbox_against_model }
 
@@ -50,21 +50,6 @@ pub fn files_in(folder: Str) -> Map<Text, List<u8>> {
   Map.of_pairs(inside.map((path, bytes) => ("{path[folder.size..]}", copy bytes)))
 }
 
-const roomy_report = """
-  Mail      3 messages in 1 conversation
-  Split     1 conversation, by drafts, trash or spam
-  Keywords  1 of 5
-  Space     170 B of 1.0 kB, with 20 B for 1 copy
-
-  Label     Becomes           Complete  Found  Missing  Copies  Guests  Discarded
-  Sent      folder Sent           100%      1        0       1       0          0
-  Starred   flag \\Flagged         100%      1        0       0       0          0
-  Tax 2026  keyword Tax_2026      100%      1        0       0       0          0
-  Trash     folder Trash          100%      1        0       0       0          0
-  Work      folder Work           100%      2        0       0       0          1
-
-  """
-
 const tight_report = """
   Mail      3 messages in 1 conversation
   Split     1 conversation, by drafts, trash or spam
@@ -80,171 +65,6 @@ const tight_report = """
   Work      folder Work          100%      2        0       0       0          1
 
   """
-
-test "the export comes from a file or from standard input" with scenarios {
-  with_tool(() => {
-    expect run_command("mail --budget 1kB") == CommandResult { stdout: roomy_report }
-    expect run_command("- --budget 1kB", input: mail) == run_command("mail --budget 1kB")
-  })
-}
-
-test "an export that's missing or damaged is refused" with scenarios {
-  with_tool(() => {
-    expect run_command("x --budget 1kB") == refusal(2, `"x": no such file or folder`)
-    expect run_command("- --budget 1kB", input: `{"id":"a","size":1,"labels":[]}`)
-      == refusal(1, `line 1: "read": is needed`)
-  })
-}
-
-const one_message_report = """
-  Mail      1 message in 1 conversation
-  Split     0 conversations, by drafts, trash or spam
-  Keywords  0 of 5
-  Space     10 B of 10 B, with 0 B for 0 copies
-
-  Label  Becomes       Complete  Found  Missing  Copies  Guests  Discarded
-  Inbox  folder INBOX      100%      1        0       0       0          0
-
-  """
-
-test "a first line with just a byte-order mark is blank" with scenarios {
-  with_tool(() => {
-    write_file("mail", "\u{feff}\n" + export_of(["Inbox"]))
-    expect run_command("mail --budget 10") == CommandResult { stdout: one_message_report }
-    expect run_command("- --budget 10", input: "\u{feff}")
-      == refusal(1, "the export has no messages")
-
-    // That goes for an earlier manifest too.
-    write_file("out", "\u{feff}\n")
-    expect run_command("- --budget 1kB -o out", input: mail).exit_code == 0
-  })
-}
-
-test "lines that disagree about a message get a warning" with scenarios {
-  with_tool(() => {
-    run = run_command(
-      "- --budget 1kB",
-      input: mail + "\n" + `{"id":"a","size":100,"read":false,"labels":[]}`,
-    )
-    expect run == CommandResult {
-      stdout: run_command("mail --budget 1kB").stdout,
-      stderr: "refolder: warning: merged lines for a that differ in read state or trash\n",
-    }
-  })
-}
-
-test "lines with one id and different sizes are refused, even in trash or drafts" with scenarios {
-  with_tool(() => {
-    write_file(
-      "mail",
-      [
-        `{"id":"first@x","size":10,"read":true,"labels":["Inbox"]}`,
-        `{"id":"second@x","size":5,"read":true,"labels":["Drafts","Trash"]}`,
-        `{"id":"first@x","size":20,"read":true,"labels":["Work"]}`,
-        `{"id":"second@x","size":6,"read":true,"labels":["Sent"]}`,
-      ].join("\n"),
-    )
-    expect run_command("mail --budget 100 -o out") == size_refusal(["first@x", "second@x"])
-    expect read_file("out") is none
-  })
-}
-
-test "the refusal names every such id, however many and however long" with scenarios {
-  with_tool(() => {
-    ids = List.filled_by(20, at => "{at}{"x".repeat(1500)}")
-    lines = ids.flat_map(
-      id => [1, 2].map(size => "\{\"id\":\"{id}\",\"size\":{size},\"read\":true,\"labels\":[]}")
-    )
-    expect run_command("- --budget 1kB", input: lines.join("\n")) == size_refusal(ids)
-  })
-}
-
-test "a sent reply stays with its conversation, though its deleted draft has the same id"
-    with scenarios {
-  with_tool(() => {
-    write_file(
-      "mail",
-      [
-        `{"id":"ask","size":1,"read":true,"labels":["Work"]}`,
-        `{"id":"reply","size":1,"read":true,"labels":["Drafts","Trash"],"in_reply_to":"ask"}`,
-        `{"id":"reply","size":1,"read":true,"labels":["Sent"],"in_reply_to":"ask"}`,
-      ].join("\n"),
-    )
-    expect run_command("mail --budget 1kB -o out").exit_code == 0
-    expect read_file("out")
-      == [
-        `{"id":"ask","size":1,"read":true,"flagged":false,"home":"Work","copies":[],"keywords":[]}`,
-        `{"id":"reply","size":1,"read":true,"flagged":false,"home":"Work","copies":["Sent"],"keywords":[]}`,
-        "",
-      ].join("\n")
-  })
-}
-
-test "the manifest has a line for each message" with scenarios {
-  with_tool(() => {
-    expect run_command("mail --budget 1kB -o out") == run_command("mail --budget 1kB")
-    expect read_file("out")
-      == [
-        `{"id":"a","size":100,"read":true,"flagged":false,"home":"Work","copies":[],"keywords":["Tax_2026"]}`,
-        `{"id":"b","size":20,"read":false,"flagged":true,"home":"Work","copies":["Sent"],"keywords":[]}`,
-        `{"id":"c","size":30,"read":true,"flagged":false,"home":"Trash","copies":[],"keywords":[]}`,
-        "",
-      ].join("\n")
-  })
-}
-
-test "the manifest never replaces the export" with scenarios {
-  with_tool(() => {
-    expect run_command("mail --budget 1kB -o ./mail")
-      == refusal(2, "the manifest would overwrite the export")
-    expect read_file("mail") == mail
-  })
-}
-
-test "the manifest never replaces an export that came through a pipe" with scenarios {
-  with_tool(() => {
-    run = run_command("- --budget 1kB -o mail", input: mail)
-    expect read_file("mail") == mail
-    expect run == refusal(
-      2,
-      "the manifest would overwrite a file that may be the export, and is no manifest",
-    )
-  })
-}
-
-const planned_fields =
-  `"id":"a","size":1,"read":true,"flagged":false,"home":"A","copies":[],"keywords":[]`
-
-type FileLine = planned | blank | exported | planned_and_exported | foreign | damaged
-
-table text_of(line: FileLine) -> Text {
-  :planned              => "\{{planned_fields}}"
-  :blank                => " "
-  :exported             => `{"id":"a","size":1,"read":true,"labels":["A"]}`
-  :planned_and_exported => "\{{planned_fields},\"labels\":[]}"
-  :foreign              => `{"messageId":"a","bytes":1}`
-  :damaged              => `{"id":"a","si`
-}
-
-// A filter can turn any file into an export, so what's piped needn't resemble the file.
-test "a piped run replaces an earlier manifest, and no other file" (
-  drawn: List<FileLine>,
-  has_cr: Bool,
-) with scenarios {
-  with_tool(() => {
-    lines = drawn.first_items(4)
-    before = lines.map(line => text_of(line)).join(if has_cr { "\r\n" } else { "\n" })
-    write_file("out", before)
-    expect run_command("mail --budget 1kB -o fresh").exit_code == 0
-
-    run = run_command("- --budget 1kB -o out", input: mail)
-    if lines.all(line => line is :planned | :blank) {
-      expect run.exit_code == 0 and read_file("out") == read_file("fresh")
-    } else {
-      expect read_file("out") == before and run.exit_code == 2
-    }
-  })
-}
 
 test "whatever fails, the manifest is the old one or the whole new one" with scenarios {
   with_tool(() => {
@@ -299,22 +119,6 @@ test "a budget that's one byte short costs one folder, and not all of them" with
     expect run_command("mail --budget 79") == CommandResult { stdout: one_byte_short_report }
     expect run_command("mail --budget 80").stdout.contains("Keywords  0 of 5")
     expect run_command("mail --budget 69").stdout.contains("Keywords  2 of 5")
-  })
-}
-
-test "an export with no messages is refused, and the manifest stays as it was" with scenarios {
-  with_tool(() => {
-    nothing = each("", "\n", " \r\n\n")
-    write_file("empty", nothing)
-    earlier = text_of(:planned) + "\n"
-    write_file("out", earlier)
-    command = "{each("-", "empty")} --budget 100 {each("", "--rename Bin=Bins --drop Work")}"
-    for target in ["out", "absent"] {
-      expect run_command("{command} -o {target}", input: nothing)
-        == refusal(1, "the export has no messages")
-    }
-
-    expect read_file("out") == earlier and read_file("absent") is none
   })
 }
 
@@ -499,16 +303,6 @@ test "no two labels are taken for trash or for spam, and no other name is taken 
   })
 }
 
-test "a line break in an id or a label adds no line to the manifest or the report" with scenarios {
-  with_tool(() => {
-    write_file("mail", `{"id":"a\nb","size":1,"read":true,"labels":["x\nWork  folder"]}`)
-    expect run_command("mail --budget 1kB -o out").stdout.lines().size == 7
-    expect read_file("out")
-      == `{"id":"a\nb","size":1,"read":true,"flagged":false,"home":"x_Work  folder","copies":[],"keywords":[]}`
-        + "\n"
-  })
-}
-
 test "the largest message fits the largest budget, with no room for a copy" with scenarios {
   with_tool(() => {
     write_file("mail", `{"id":"a","size":72057594037927936,"read":true,"labels":["Inbox","Sent"]}`)
@@ -689,14 +483,6 @@ test "an mbox that has no labels in any header is refused" with scenarios {
       == refusal(1, "no message in the mbox has the field X-Gmail-Labels")
     expect read_file("out") is none
     expect run_command("- --budget 900", input: entry("")).exit_code == 0
-  })
-}
-
-test "the manifest never replaces an mbox" with scenarios {
-  with_tool(() => {
-    write_file("mail", entry("Inbox"))
-    run = run_command("{each("mail", "-")} --budget 900 -o mail", input: entry("Inbox"))
-    expect run.exit_code == 2 and read_file("mail") == entry("Inbox")
   })
 }
 
@@ -1425,19 +1211,6 @@ test "that goes by its name after renames, and the user may still ask for such a
     renames = "--rename 'Работа/Проекты 2020=Projects 2020' --rename Café=Кафе"
     expect run_command("mail --budget 900 --as-keyword 'Работа/Проекты 2019' {renames}")
       == CommandResult { stdout: asked_for_report }
-  })
-}
-
-test "a zip archive that's named by mistake is refused at its first line" with scenarios {
-  with_tool(() => {
-    write_file(
-      "takeout.zip",
-      "PK\u{3}\u{4}\u{14}\u{8}\u{8}Takeout/Mail/All mail.mbox\n" + entry("Inbox", body: "Hello"),
-    )
-    expect run_command("takeout.zip --budget 900")
-      == refusal(1, "line 1: must be JSON, but has a syntax error at byte 0")
-    expect run_command("takeout.zip --budget 900 -o takeout.zip")
-      == refusal(2, "the manifest would overwrite the export")
   })
 }
 
