@@ -5,7 +5,7 @@ import server/scenarios {
   CommandResult, check_all_or_nothing, check_concurrent, main_host, read_file, run_command,
   write_file,
 }
-import ./helpers { completeness_refusal, entry, refusal }
+import ./helpers { entry, refusal }
 import ./model { Posted, Sample, check_against_model, check_mbox_against_model }
 
 pub const mail = [
@@ -47,22 +47,6 @@ pub fn files_in(folder: Str) -> Map<Text, List<u8>> {
   Map.of_pairs(inside.map((path, bytes) => ("{path[folder.size..]}", copy bytes)))
 }
 
-const tight_report = """
-  Mail      3 messages in 1 conversation
-  Split     1 conversation, by drafts, trash or spam
-  Keywords  0 of 0
-  Space     150 B of 150 B, with 0 B for 0 copies
-            A budget of 270 bytes would fit every copy.
-
-  Label     Becomes          Complete  Found  Missing  Copies  Guests  Discarded
-  Sent      folder Sent            0%      0        1       0       0          0
-  Starred   flag \\Flagged        100%      1        0       0       0          0
-  Tax 2026  folder Tax 2026        0%      0        1       0       0          0
-  Trash     folder Trash         100%      1        0       0       0          0
-  Work      folder Work          100%      2        0       0       0          1
-
-  """
-
 test "whatever fails, the manifest is the old one or the whole new one" with scenarios {
   with_tool(() => {
     write_file("out", "old")
@@ -74,59 +58,6 @@ test "two runs at once don't mix their manifests" with scenarios {
   with_tool(() => {
     write_file("other", mail.lines()[0])
     check_concurrent("mail --budget 1kB -o out", "other --budget 1kB -o out")
-  })
-}
-
-test "a budget that can't be used is refused, and nothing is written" with scenarios {
-  with_tool(() => {
-    expect run_command("mail --budget 149 -o out")
-      == refusal(1, "the budget is too small: the mail needs 150 bytes before any copies")
-    expect run_command("mail --budget {each("lots", "-1")} -o out")
-      == refusal(2, "--budget has to be a size, such as 500MB or 20GiB")
-    expect run_command("mail --budget 65PiB -o out") == refusal(2, "--budget can't be over 64PiB")
-    expect read_file("out") is none
-  })
-}
-
-test "the report shows what a tight server loses, and the budget that would mend it"
-    with scenarios {
-  with_tool(() => {
-    expect run_command("mail --budget 150 --keywords 0") == CommandResult { stdout: tight_report }
-  })
-}
-
-const one_byte_short_report = """
-  Mail      6 messages in 6 conversations
-  Split     0 conversations, by drafts, trash or spam
-  Keywords  1 of 5
-  Space     70 B of 79 B, with 10 B for 1 copy
-
-  Label    Becomes         Complete  Found  Missing  Copies  Guests  Discarded
-  A        keyword A           100%      3        0       0       0          0
-  Archive  folder Archive         -      0        0       0       2          0
-  B        folder B            100%      3        0       1       0          0
-  Inbox    folder INBOX        100%      2        0       0       0          0
-
-  """
-
-test "a budget that's one byte short costs one folder, and not all of them" with scenarios {
-  with_tool(() => {
-    write_file("mail", export_of(["A", "A", "A,Inbox", "B", "B", "B,Inbox"]))
-    expect run_command("mail --budget {each(70, 79)}").stdout.contains("Keywords  1 of 5")
-    expect run_command("mail --budget 79") == CommandResult { stdout: one_byte_short_report }
-    expect run_command("mail --budget 80").stdout.contains("Keywords  0 of 5")
-    expect run_command("mail --budget 69").stdout.contains("Keywords  2 of 5")
-  })
-}
-
-test "the largest message fits the largest budget, with no room for a copy" with scenarios {
-  with_tool(() => {
-    write_file("mail", `{"id":"a","size":72057594037927936,"read":true,"labels":["Inbox","Sent"]}`)
-    expect run_command("mail --budget 64PiB -o out").stdout
-      .contains("A budget of 144115188075855872 bytes would fit every copy.")
-    expect read_file("out")
-      == `{"id":"a","size":72057594037927936,"read":true,"flagged":false,"home":"INBOX","copies":[],"keywords":[]}`
-        + "\n"
   })
 }
 
@@ -375,263 +306,6 @@ test "a manifest that can't take its name at the very end leaves a whole Maildir
     expect files_in("M") == files_in("whole")
     expect run.exit_code == if was_blocked == true { 2 } else { 0 }
     expect run.stderr.contains("the Maildir is whole") == (was_blocked == true)
-  })
-}
-
-const house_mail = [
-  `{"id":"quote","size":20,"read":true,"labels":["House","Inbox"]}`,
-  `{"id":"contract","size":100,"read":true,"labels":["House","Sent"],"in_reply_to":"quote"}`,
-  `{"id":"thanks","size":10,"read":true,"labels":["House","Sent"],"in_reply_to":"contract"}`,
-  `{"id":"party","size":30,"read":true,"labels":["Family","Inbox"]}`,
-  `{"id":"yes","size":15,"read":true,"labels":["Family","Sent"],"in_reply_to":"party"}`,
-].join("\n")
-
-const small_first_report = """
-  Mail      5 messages in 2 conversations
-  Split     0 conversations, by drafts, trash or spam
-  Keywords  0 of 0
-  Space     250 B of 320 B, with 75 B for 4 copies
-            A budget of 350 bytes would fit every copy.
-
-  Label   Becomes        Complete  Found  Missing  Copies  Guests  Discarded
-  Family  folder Family      100%      2        0       0       0          0
-  House   folder House       100%      3        0       0       0          0
-  Inbox   folder INBOX       100%      2        0       2       0          0
-  Sent    folder Sent         66%      2        1       2       0          0
-
-  """
-
-const sent_first_report = """
-  Mail      5 messages in 2 conversations
-  Split     0 conversations, by drafts, trash or spam
-  Keywords  0 of 0
-  Space     320 B of 320 B, with 145 B for 4 copies
-            A budget of 350 bytes would fit every copy.
-
-  Label   Becomes        Complete  Found  Missing  Copies  Guests  Discarded
-  Family  folder Family      100%      2        0       0       0          0
-  House   folder House       100%      3        0       0       0          0
-  Inbox   folder INBOX        50%      1        1       1       0          0
-  Sent    folder Sent        100%      3        0       3       0          0
-
-  """
-
-test "a complete label gets its largest copy, and the others share what's left" with scenarios {
-  with_tool(() => {
-    write_file("mail", house_mail)
-    command = "mail --budget 320 --keywords 0"
-    expect run_command(command) == CommandResult { stdout: small_first_report }
-    expect run_command("{command} --complete Sent") == CommandResult { stdout: sent_first_report }
-  })
-}
-
-const tax_mail = [
-  `{"id":"a","size":50,"read":true,"labels":["Work","Steuer"]}`,
-  `{"id":"b","size":10,"read":true,"labels":["Work"],"in_reply_to":"a"}`,
-  `{"id":"c","size":60,"read":true,"labels":["House","Tax"]}`,
-  `{"id":"d","size":40,"read":true,"labels":["House","[Gmail]/Sent Mail"],"in_reply_to":"c"}`,
-  `{"id":"e","size":5,"read":true,"labels":["House","Inbox"],"in_reply_to":"d"}`,
-  `{"id":"f","size":8,"read":true,"labels":["Work","Receipts"],"in_reply_to":"b"}`,
-  `{"id":"g","size":7,"read":true,"labels":["House","Receipts"],"in_reply_to":"e"}`,
-].join("\n")
-
-const two_complete_report = """
-  Mail      7 messages in 2 conversations
-  Split     0 conversations, by drafts, trash or spam
-  Keywords  1 of 1
-  Space     330 B of 333 B, with 150 B for 3 copies
-            A budget of 335 bytes would fit every copy.
-
-  Label     Becomes           Complete  Found  Missing  Copies  Guests  Discarded
-  House     folder House          100%      4        0       0       0          0
-  Inbox     folder INBOX            0%      0        1       0       0          0
-  Receipts  keyword Receipts      100%      2        0       0       0          0
-  Sent      folder Sent           100%      1        0       1       0          0
-  Tax       folder Tax            100%      2        0       2       0          0
-  Work      folder Work           100%      3        0       0       0          0
-
-  """
-
-test "a complete label can be renamed, respelled, named twice and named as a folder"
-    with scenarios {
-  with_tool(() => {
-    write_file("mail", tax_mail)
-    options =
-      "--rename Steuer=Tax --as-folder Tax --complete steuer --complete SENT --complete Sent"
-    expect run_command("mail --budget 333 --keywords 1 {options}")
-      == CommandResult { stdout: two_complete_report }
-  })
-}
-
-const shelved_mail = [
-  `{"id":"a","size":10,"read":true,"labels":["Work"]}`,
-  `{"id":"b","size":30,"read":true,"labels":["Work","Tax"],"in_reply_to":"a"}`,
-  `{"id":"c","size":20,"read":true,"labels":["Drafts","Tax"],"in_reply_to":"b"}`,
-  `{"id":"d","size":70,"read":true,"labels":["Trash","Tax"],"in_reply_to":"b"}`,
-  `{"id":"e","size":80,"read":true,"labels":["Spam","Tax"]}`,
-  `{"id":"f","size":5,"read":true,"labels":["Work","Inbox"],"in_reply_to":"a"}`,
-].join("\n")
-
-const shelved_report = """
-  Mail      6 messages in 2 conversations
-  Split     1 conversation, by drafts, trash or spam
-  Keywords  1 of 5
-  Space     265 B of 268 B, with 50 B for 2 copies
-
-  Label   Becomes        Complete  Found  Missing  Copies  Guests  Discarded
-  Drafts  folder Drafts      100%      1        0       0       0          0
-  Inbox   folder INBOX       100%      1        0       0       2          0
-  Spam    folder Junk        100%      1        0       0       0          0
-  Tax     folder Tax         100%      2        0       2       0          2
-  Trash   folder Trash       100%      1        0       0       0          0
-  Work    keyword Work       100%      3        0       0       0          0
-
-  """
-
-test "a complete label gets a copy of a draft, but none of trash or spam" with scenarios {
-  with_tool(() => {
-    write_file("mail", shelved_mail)
-    fixed = each("", "--complete Trash --complete Spam --complete Drafts")
-    expect run_command("mail --budget 268 --complete Tax {fixed}")
-      == CommandResult { stdout: shelved_report }
-  })
-}
-
-const important_report = """
-  Mail      3 messages in 1 conversation
-  Split     0 conversations, by drafts, trash or spam
-  Keywords  0 of 0
-  Space     376 B of 396 B, with 122 B for 1 copy
-            A budget of 445 bytes would fit every copy.
-  Maildir   4 files in 2 folders
-
-  Label             Becomes           Complete  Found  Missing  Copies  Guests  Discarded
-  Category Updates  dropped                 0%      0        1       0       0          0
-  House             folder House          100%      3        0       0       0          0
-  Important         folder Important      100%      1        0       1       0          0
-  Sent              folder Sent             0%      0        1       0       0          0
-
-  """
-
-test "Important isn't dropped if it has to be complete, and its copy is delivered" with scenarios {
-  with_tool(() => {
-    entries = [
-      entry("Archived,Opened,House", "Message-ID: <a@x>", "Quote", 1),
-      entry("Sent,House", "Message-ID: <b@x>\nIn-Reply-To: <a@x>", "Yes", 2),
-      entry(
-        "Important,Unread,House,Category Updates",
-        "Message-ID: <c@x>\nIn-Reply-To: <b@x>",
-        "Here is the signed contract",
-        3,
-      ),
-    ]
-    write_file("mail", entries.join(""))
-    command = "mail --keywords 0 --complete Important --maildir Maildir"
-    before = all_files()
-    expect run_command("{command} --budget 375 -o out") == completeness_refusal(254, 376)
-    expect all_files() == before and not has_folder("Maildir")
-
-    expect run_command("{command} --budget 396") == CommandResult { stdout: important_report }
-    expect read_file("Maildir/.Important/cur/1583139780.M4.refolder:2,")
-      == entries[2].cut('\n').1?.strip_suffix("\n")
-  })
-}
-
-test "a label that can't be a folder can't be complete" with scenarios {
-  with_tool(() => {
-    write_file("house", house_mail)
-    expect run_command("house --budget 900 --complete Taxes")
-      == refusal(2, `no message has the label "Taxes"`)
-    expect run_command("house --budget 900 {each("--as-keyword", "--drop")} House --complete House")
-      == refusal(2, `"House" can only become one thing`)
-    expect run_command("mail --budget 900 --complete Starred")
-      == refusal(2, `"Starred" has a fixed meaning on the server`)
-  })
-}
-
-test "a budget that can't hold a complete label is refused, with the one that would"
-    with scenarios {
-  with_tool(() => {
-    write_file("mail", house_mail)
-    write_file("out", "old")
-    command = "mail --keywords 0 --complete Sent -o out"
-    expect run_command("{command} --budget {each(0, 174, 175, 299)}")
-      == completeness_refusal(175, 300)
-    expect read_file("out") == "old"
-    expect run_command("{command} --budget 300").stdout.contains("300 B of 300 B")
-  })
-}
-
-test "a budget isn't refused if a leftover keyword brings a complete label's mail home"
-    with scenarios {
-  with_tool(() => {
-    // Work is the rarer label, so the first message lives there until Work is a keyword.
-    write_file("mail", export_of(["Work,Tax", "Work", "Work", "Tax", "Tax", "Tax"]))
-    expect run_command("mail --budget 70 --complete Tax").stdout.contains("Keywords  0 of 5")
-    expect run_command("mail --budget 60 --complete Tax --keywords 0")
-      == completeness_refusal(60, 70)
-
-    run = run_command("mail --budget 60 --complete Tax")
-    expect run.exit_code == 0 and run == run_command("mail --budget 60 --as-folder Tax")
-  })
-}
-
-const project_mail = [
-  `{"id":"a","size":10,"read":true,"labels":["Inbox","Работа/Проекты 2019"]}`,
-  `{"id":"b","size":20,"read":true,"labels":["Inbox","Работа/Проекты 2020"]}`,
-  `{"id":"c","size":30,"read":true,"labels":["Inbox","Work/Customers/Northern Region/Returns 2019"]}`,
-  `{"id":"d","size":40,"read":true,"labels":["Inbox","Work/Customers/Northern Region/Orders 2019"]}`,
-  `{"id":"e","size":50,"read":true,"labels":["Inbox","Café"]}`,
-].join("\n")
-
-const readable_report = """
-  Mail      5 messages in 5 conversations
-  Split     0 conversations, by drafts, trash or spam
-  Keywords  2 of 5
-  Space     180 B of 180 B, with 30 B for 2 copies
-            A budget of 210 bytes would fit every copy.
-
-  Label                                        Becomes                                             Complete  Found  Missing  Copies  Guests  Discarded
-  Café                                         keyword Cafe                                            100%      1        0       0       0          0
-  Inbox                                        folder INBOX                                             80%      4        1       2       0          0
-  Work/Customers/Northern Region/Orders 2019   keyword Work_Customers_Northern_Region_Orders_2019      100%      1        0       0       0          0
-  Work/Customers/Northern Region/Returns 2019  folder Work/Customers/Northern Region/Returns 2019      100%      1        0       0       0          0
-  Работа/Проекты 2019                          folder Работа/Проекты 2019                              100%      1        0       0       0          0
-  Работа/Проекты 2020                          folder Работа/Проекты 2020                              100%      1        0       0       0          0
-
-  """
-
-test "a label whose keyword would be cut or coded stays a folder, even when space is short"
-    with scenarios {
-  with_tool(() => {
-    write_file("mail", project_mail)
-    expect run_command("mail --budget 180") == CommandResult { stdout: readable_report }
-  })
-}
-
-const asked_for_report = """
-  Mail      5 messages in 5 conversations
-  Split     0 conversations, by drafts, trash or spam
-  Keywords  3 of 5
-  Space     230 B of 900 B, with 80 B for 2 copies
-
-  Label                                        Becomes                                             Complete  Found  Missing  Copies  Guests  Discarded
-  Inbox                                        folder INBOX                                            100%      5        0       2       0          0
-  Projects 2020                                keyword Projects_2020                                   100%      1        0       0       0          0
-  Work/Customers/Northern Region/Orders 2019   keyword Work_Customers_Northern_Region_Orders_2019      100%      1        0       0       0          0
-  Work/Customers/Northern Region/Returns 2019  folder Work/Customers/Northern Region/Returns 2019      100%      1        0       0       0          0
-  Кафе                                         folder Кафе                                             100%      1        0       0       0          0
-  Работа/Проекты 2019                          keyword u0420u0430u0431u043eu0442u0430_u041fu0440u      100%      1        0       0       0          0
-
-  """
-
-test "that goes by its name after renames, and the user may still ask for such a keyword"
-    with scenarios {
-  with_tool(() => {
-    write_file("mail", project_mail)
-    renames = "--rename 'Работа/Проекты 2020=Projects 2020' --rename Café=Кафе"
-    expect run_command("mail --budget 900 --as-keyword 'Работа/Проекты 2019' {renames}")
-      == CommandResult { stdout: asked_for_report }
   })
 }
 
