@@ -354,7 +354,7 @@ const private_tree = system.TreeOptions {
 }
 
 // `save_tree` keeps the room for what it's handed, so a large message goes to it in pieces.
-const piece_bytes = 1 << 20
+pub const piece_bytes = 1 << 20
 
 // Builds the Maildir beside `dir`, syncs it, and only then gives it that name.
 fn write_tree(dir: Path, items: [Item], mbox: Mbox, options: Options) {
