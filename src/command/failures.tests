@@ -1,7 +1,8 @@
 // A failing disk, a power cut, and other programs that act during a run.
 import sim
 import server/scenarios {
-  check_all_or_nothing, check_concurrent, main_host, read_file, run_command, write_file,
+  CommandResult, check_all_or_nothing, check_concurrent, main_host, read_file, run_command,
+  write_file,
 }
 import /src/helpers { entry }
 import /src/main { all_files, files_in, has_folder, mail, with_files, with_tool }
@@ -25,6 +26,19 @@ const pair = entry("Inbox,Tax", body: "One") + entry("Work", body: "Two")
 const move = "mail --budget 1kB --maildir M -o out"
 
 fn with_pair(scene: fn()) { with_files([("mail", pair), ("out", "old")], scene) }
+
+// This is more than a delivery of `pair` makes.
+const file_operation_limit = 250
+
+// Runs the test once for each file operation of a command, and calls `interrupt` just before that
+// operation. Returns the command's result, and what `interrupt` returned if it was called.
+fn run_interrupted<T>(command: Str, interrupt: concurrent fn() -> T) -> (CommandResult, T?) {
+  operation = each(1..=file_operation_limit)
+  (run, answer) =
+    sim.pause_at_file_operation(operation, 1m, () => run_command(command), _ => interrupt())
+  if operation == file_operation_limit { expect answer is none }  // So no operation was left out.
+  (run, answer)
+}
 
 test "whatever fails, the Maildir is whole or absent" with scenarios {
   with_pair(() => check_all_or_nothing("mail --budget 1kB --maildir M"))
@@ -79,15 +93,7 @@ test "whichever write fails, there's both a Maildir and a manifest, or nothing n
 test "a power cut leaves a whole Maildir or none, and no new manifest without it" with scenarios {
   with_pair(() => {
     expect run_command("mail --budget 1kB --maildir whole -o planned").exit_code == 0
-    operation = each(1..=250)
-    (_, cut) = sim.pause_at_file_operation(
-      operation,
-      1m,
-      () => run_command(move),
-      _ => main_host().power_loss(),
-    )
-
-    if operation == 250 { expect cut is none }  // So no operation was left out.
+    _ = run_interrupted(move, () => main_host().power_loss())
     if has_folder("M") { expect files_in("M") == files_in("whole") }
     expect read_file("out") == "old"
       or (read_file("out") == read_file("planned") and has_folder("M"))
@@ -100,19 +106,12 @@ test "an mbox that changes before all its mail is written is refused" with scena
     before = all_files()
     changed =
       each(pair.replace("Two", "Six"), pair + entry("Late"), entry("Inbox,Tax", body: "One"))
-    operation = each(1..=250)
-    (run, was_due) = sim.pause_at_file_operation(
-      operation,
-      1m,
-      () => run_command(move),
-      _ => {
-        write_file("mail", changed)
-        files = all_files().keys().filter(path => not before.has(path))
-        not files.is_empty() and files.count(path => path.contains("cur/")) < 2
-      },
-    )
+    (run, was_due) = run_interrupted(move, () => {
+      write_file("mail", changed)
+      files = all_files().keys().filter(path => not before.has(path))
+      not files.is_empty() and files.count(path => path.contains("cur/")) < 2
+    })
 
-    if operation == 250 { expect was_due is none }  // So no operation was left out.
     if run.exit_code == 0 {
       expect was_due != true
       return
@@ -126,16 +125,11 @@ test "an mbox that changes before all its mail is written is refused" with scena
 
 test "a folder that appears during the run is left as it is" with scenarios {
   with_pair(() => {
-    (run, was_first) = sim.pause_at_file_operation(
-      each(1..=250),
-      1m,
-      () => run_command(move),
-      _ => {
-        if has_folder("M") { return false }
-        write_file("M/theirs", "x")
-        true
-      },
-    )
+    (run, was_first) = run_interrupted(move, () => {
+      if has_folder("M") { return false }
+      write_file("M/theirs", "x")
+      true
+    })
 
     if was_first != true { return }
     expect run.exit_code == 2 and run.stdout == "" and read_file("out") == "old"
@@ -147,16 +141,11 @@ test "a manifest that can't take its name at the very end leaves a whole Maildir
     with scenarios {
   with_pair(() => {
     expect run_command("mail --budget 1kB --maildir whole").exit_code == 0
-    (run, was_blocked) = sim.pause_at_file_operation(
-      each(1..=250),
-      1m,
-      () => run_command("mail --budget 1kB --maildir M -o late"),
-      _ => {
-        if not has_folder("M") or read_file("late") is not none { return false }
-        write_file("late/file", "")
-        true
-      },
-    )
+    (run, was_blocked) = run_interrupted("mail --budget 1kB --maildir M -o late", () => {
+      if not has_folder("M") or read_file("late") is not none { return false }
+      write_file("late/file", "")
+      true
+    })
 
     expect files_in("M") == files_in("whole")
     expect run.exit_code == if was_blocked == true { 2 } else { 0 }

@@ -51,7 +51,7 @@ const asked_for_report = """
 
   """
 
-test "that goes by its name after renames, and the user may still ask for such a keyword"
+test "a keyword is judged readable after renames, and the user may ask for one that isn't"
     with scenarios {
   with_tool(() => {
     write_file("mail", project_mail)
