@@ -184,6 +184,9 @@ test "a budget that can't hold a complete label is refused, with the one that wo
       == completeness_refusal(175, 300)
     expect read_file("out") == "old"
     expect run_command("{command} --budget 300").stdout.contains("300 B of 300 B")
+
+    write_file("mail", house_mail.lines()[..3].join("\n"))
+    expect run_command("{command} --budget 239") == completeness_refusal(130, 240)
   })
 }
 

@@ -1,7 +1,7 @@
 // Delivering an mbox to a Maildir. failures.tests has the deliveries that go wrong.
 import server/scenarios { CommandResult, read_file, run_command, write_file }
 import /src/helpers { entry, refusal }
-import /src/main { all_files, piece_bytes, with_tool }
+import /src/main { all_files, has_folder, piece_bytes, with_tool }
 
 const trip = [
   entry("Archived,Opened,Trips/Lisbon,Receipts", "Message-ID: <a@x>", "Hotel", 1),
@@ -87,6 +87,16 @@ test "a Maildir needs an mbox that's named, and at most 26 keywords" with scenar
     expect run_command("box --budget 1kB --keywords 27").exit_code == 0
     expect run_command("box --budget 1kB --maildir M --keywords 26").stdout
       .contains("\nMaildir   1 file in 1 folder\n\n")
+  })
+}
+
+test "a manifest inside the Maildir is refused" with scenarios {
+  with_tool(() => {
+    write_file("mail", entry("Inbox,Unread") + entry("Inbox,Opened", body: "Ho", minute: 2))
+    before = all_files()
+    expect run_command("mail --budget 900 --maildir Maildir -o Maildir/plan")
+      == refusal(2, "the manifest has to be outside the Maildir")
+    expect all_files() == before and not has_folder("Maildir")
   })
 }
 

@@ -1,7 +1,7 @@
 // Renaming a label, and choosing what it becomes.
-import server/scenarios { read_file, run_command, write_file }
+import server/scenarios { CommandResult, read_file, run_command, write_file }
 import /src/helpers { refusal }
-import /src/main { row_of, with_tool }
+import /src/main { export_of, row_of, with_tool }
 
 test "the user may choose what a label becomes" with scenarios {
   with_tool(() => {
@@ -66,5 +66,30 @@ test "mail with no other folder lives in Archive, even if that label is a keywor
         `{"id":"c","size":1,"read":true,"flagged":false,"home":"Archive","copies":[],"keywords":[]}`,
         "",
       ].join("\n")
+  })
+}
+
+const respelled_report = """
+  Mail      6 messages in 6 conversations
+  Split     0 conversations, by drafts, trash or spam
+  Keywords  1 of 5
+  Space     60 B of 60 B, with 0 B for 0 copies
+
+  Label       Becomes             Complete  Found  Missing  Copies  Guests  Discarded
+  a.b         folder a_b_2            100%      1        0       0       0          0
+  a_b         folder a_b              100%      1        0       0       0          0
+  Archive     dropped                 100%      1        0       0       0          0
+  Inbox       folder INBOX            100%      2        0       0       0          0
+  Jünk        keyword Junk_2          100%      1        0       0       0          0
+  Trash/Keep  folder _Trash/Keep      100%      1        0       0       0          0
+
+  """
+
+test "the report gives the names that labels get on the server, beside a dropped Archive"
+    with scenarios {
+  with_tool(() => {
+    write_file("mail", export_of(["a.b", "a_b", "Trash/Keep", "Inbox,Jünk", "Inbox", "Archive"]))
+    expect run_command("mail --budget 60 --drop Archive")
+      == CommandResult { stdout: respelled_report }
   })
 }

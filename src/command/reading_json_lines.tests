@@ -83,6 +83,22 @@ test "lines that disagree about a message get a warning" with scenarios {
   })
 }
 
+test "an id that's no plain word is quoted and escaped in a warning" with scenarios {
+  with_tool(() => {
+    input = [
+      `{"id":"a\nb","size":10,"read":true,"labels":["Trash"]}`,
+      "",
+      `{"id":"a\nb","size":10,"read":false,"labels":["Inbox"]}`,
+      "",
+    ].join("\n")
+    expect run_command("- --budget 10", input: input) == CommandResult {
+      stdout: one_message_report,
+      stderr: `refolder: warning: merged lines for "a\x0ab" that differ in read state or trash`
+        + "\n",
+    }
+  })
+}
+
 test "lines with one id and different sizes are refused, even in trash or drafts" with scenarios {
   with_tool(() => {
     write_file(

@@ -102,6 +102,27 @@ test "Gmail's own labels go by their new names, and only in an mbox" with scenar
   })
 }
 
+const later_report = """
+  Mail      2 messages in 2 conversations
+  Split     0 conversations, by drafts, trash or spam
+  Keywords  0 of 0
+  Space     99 B of 900 B, with 33 B for 1 copy
+
+  Label  Becomes       Complete  Found  Missing  Copies  Guests  Discarded
+  Inbox  folder INBOX      100%      2        0       1       0          0
+  Later  folder Later      100%      1        0       0       0          0
+
+  """
+
+test "Unread and Opened can be renamed, and unread mail stays unread" with scenarios {
+  with_tool(() => {
+    write_file("mail", entry("Inbox,Unread") + entry("Inbox,Opened", body: "Ho", minute: 2))
+    renames = "--rename Unread=Later --rename Opened=Archived"
+    expect run_command("mail --budget 900 --keywords 0 {renames}")
+      == CommandResult { stdout: later_report }
+  })
+}
+
 const german_report = """
   Mail      3 messages in 2 conversations
   Split     0 conversations, by drafts, trash or spam
@@ -362,5 +383,12 @@ test "wherever an mbox is cut, there's one warning unless that's just after an e
         second[..size] is "From " | "From 1601@" | "From 1601@x" | "From 1601@xx" | "From 1601@xxx"
       expect run.exit_code == if is_stray { 1 } else { 0 }
     }
+  })
+}
+
+test "an mbox that's cut inside a From line gets the warning, and then the refusal" with scenarios {
+  with_tool(() => {
+    expect run_command("- --budget 900", input: entry("Inbox,Unread") + "From 1602@x")
+      == CommandResult { exit_code: 1, stderr: cut_off_warning + stray_refusal("line 6").stderr }
   })
 }

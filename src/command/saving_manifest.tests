@@ -1,7 +1,7 @@
 // What the manifest says, and which files it may replace.
 import server/scenarios { read_file, run_command, write_file }
 import /src/helpers { entry, refusal }
-import /src/main { mail, with_tool }
+import /src/main { all_files, export_of, mail, with_tool }
 
 test "the manifest has a line for each message" with scenarios {
   with_tool(() => {
@@ -50,6 +50,25 @@ test "the manifest never replaces an mbox" with scenarios {
     write_file("mail", entry("Inbox"))
     run = run_command("{each("mail", "-")} --budget 900 -o mail", input: entry("Inbox"))
     expect run.exit_code == 2 and read_file("mail") == entry("Inbox")
+  })
+}
+
+test "a manifest that would replace a file is refused before a bad line or a stray one"
+    with scenarios {
+  with_tool(() => {
+    damaged = export_of(["Inbox"]) + `{"id":"b","si` + "\n"
+    write_file("mail", damaged)
+    write_file("notes.txt", "Buy a disk\n")
+    before = all_files()
+    expect run_command("mail --budget 900 -o mail")
+      == refusal(2, "the manifest would overwrite the export")
+
+    unquoted = entry("Inbox,Unread", body: "Hi\nFrom joe@example.com\nBye")
+    expect run_command("- --budget 900 -o notes.txt", input: unquoted) == refusal(
+      2,
+      "the manifest would overwrite a file that may be the export, and is no manifest",
+    )
+    expect all_files() == before
   })
 }
 
