@@ -21,7 +21,7 @@ pub spec fn joins_links(messages: [Message], numbers: [Size]) -> Bool {
 }
 
 // Whether no link leads into or out of a set of ids.
-pub spec fn is_cut_off(ids: Set<Text>, messages: [Message]) -> Bool {
+pub spec fn is_isolated(ids: Set<Text>, messages: [Message]) -> Bool {
   every message in messages {
     every link in message.links { ids.has(link) == ids.has(message.id) }
   }
@@ -30,7 +30,7 @@ pub spec fn is_cut_off(ids: Set<Text>, messages: [Message]) -> Bool {
 // Whether messages have different numbers unless a chain of links joins them.
 pub spec fn joins_only_links(messages: [Message], numbers: [Size]) -> Bool {
   numbers.size == messages.size and every ids: Set<Text> {
-    if is_cut_off(ids, messages) {
+    if is_isolated(ids, messages) {
       every i, a in messages {
         every j, b in messages {
           if numbers[i] == numbers[j] { ids.has(a.id) == ids.has(b.id) }
@@ -127,7 +127,7 @@ fn roots(messages: [Message]) -> List<Size> {
     }
 
     invariant every ids: Set<Text> {
-      if is_cut_off(ids, messages) { threads.keeps_apart(ids) }
+      if is_isolated(ids, messages) { threads.keeps_apart(ids) }
     }
 
     threads.add(message)

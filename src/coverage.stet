@@ -1,7 +1,7 @@
 // Measures how completely each old label can still be found.
 import ./deliveries { Delivery }
 import ./labels { Label }
-import ./manifest { Entry }
+import ./manifest { Filing }
 import ./plans { Plan }
 import ./roles { Roles }
 
@@ -38,15 +38,15 @@ pub spec fn Coverage.is_right(self, label: Label, planned: [Delivery], roles: Ro
 }
 
 // A message counts as found just when its line in the manifest puts it under the label.
-pub proof fn agrees_with_manifest(plan: Plan, at: Size, entry: Entry, label: Label) {
-  require at < plan.deliveries.size, entry.describes(plan.deliveries[at], plan)
+pub proof fn agrees_with_manifest(plan: Plan, at: Size, filing: Filing, label: Label) {
+  require at < plan.deliveries.size, filing.describes(plan.deliveries[at], plan)
   require plan.deliveries[at].message.labels.has(label)
 
   claim shows(plan.deliveries[at], label, plan.roles)
     == ((plan.names.folders.get(label) is some(folder)
-        and (entry.home == folder or entry.copies.has(folder)))
-      or (plan.names.keywords.get(label) is some(keyword) and entry.keywords.has(keyword))
-      or (label is :starred and entry.flagged))
+        and (filing.home == folder or filing.copies.has(folder)))
+      or (plan.names.keywords.get(label) is some(keyword) and filing.keywords.has(keyword))
+      or (label is :starred and filing.flagged))
 }
 
 pub fn measure(planned: [Delivery], roles: Roles) -> Map<Label, Coverage> {

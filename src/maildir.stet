@@ -1,6 +1,6 @@
 // Says which folders and files carry out a plan, as a Maildir++ for Dovecot.
 import codec
-import ./manifest { Entry }
+import ./manifest { Filing }
 import ./plans { Plan }
 import ./takeout { Original }
 
@@ -14,29 +14,29 @@ pub data MailFile { id: Text, folder: Text, flags: Text }
 pub data Layout { keywords: List<Text>, files: List<MailFile> }
 
 // Whether a file's flags give just the state that's in the manifest.
-spec fn are_flags_for(flags: [u8], entry: Entry, keywords: [Text]) -> Bool {
-  flags.has('D') == (entry.home == "Drafts")
-    and flags.has('F') == entry.flagged
-    and flags.has('S') == entry.read
+spec fn are_flags_for(flags: [u8], filing: Filing, keywords: [Text]) -> Bool {
+  flags.has('D') == (filing.home == "Drafts")
+    and flags.has('F') == filing.flagged
+    and flags.has('S') == filing.read
     and (every at, keyword in keywords {
-      (any flag in flags { flag == 97 + at }) == entry.keywords.has(keyword)
+      (any flag in flags { flag == 97 + at }) == filing.keywords.has(keyword)
     })
     and every flag in flags { flag is 'D' | 'F' | 'S' or 97 <= flag < 97 + keywords.size }
 }
 
-spec fn MailFile.is_for(self, entry: Entry, keywords: [Text]) -> Bool {
-  @id == entry.id
-    and (@folder == entry.home or entry.copies.has(@folder))
-    and are_flags_for(@flags, entry, keywords)
+spec fn MailFile.is_for(self, filing: Filing, keywords: [Text]) -> Bool {
+  @id == filing.id
+    and (@folder == filing.home or filing.copies.has(@folder))
+    and are_flags_for(@flags, filing, keywords)
 }
 
 spec fn has_file(files: [MailFile], id: Text, folder: Text) -> Bool {
   any file in files { file.id == id and file.folder == folder }
 }
 
-spec fn is_filed(files: [MailFile], entry: Entry) -> Bool {
-  has_file(files, entry.id, entry.home)
-    and every folder in entry.copies { has_file(files, entry.id, folder) }
+spec fn is_filed(files: [MailFile], filing: Filing) -> Bool {
+  has_file(files, filing.id, filing.home)
+    and every folder in filing.copies { has_file(files, filing.id, folder) }
 }
 
 pub fn lay_out(plan: Plan) -> Layout {
@@ -44,15 +44,15 @@ pub fn lay_out(plan: Plan) -> Layout {
 
   // Each home and copy has a file with the planned state, and there's no other file.
   claim every delivery in plan.deliveries {
-    any entry: Entry {
-      entry.describes(delivery, plan) and is_filed(result.files, entry)
+    any filing: Filing {
+      filing.describes(delivery, plan) and is_filed(result.files, filing)
     }
   }
 
   claim every file in result.files {
     any delivery in plan.deliveries {
-      any entry: Entry {
-        entry.describes(delivery, plan) and file.is_for(entry, result.keywords)
+      any filing: Filing {
+        filing.describes(delivery, plan) and file.is_for(filing, result.keywords)
       }
     }
   }
@@ -63,33 +63,33 @@ pub fn lay_out(plan: Plan) -> Layout {
   keywords = plan.names.keywords.values().sorted()
   var files = List<MailFile>()
   for delivery in plan.deliveries {
-    files.append(files_for(manifest.entry_for(plan, delivery), keywords))
+    files.append(files_for(manifest.filing_for(plan, delivery), keywords))
   }
 
   Layout { keywords, files }
 }
 
-fn files_for(entry: Entry, keywords: [Text]) -> List<MailFile> {
+fn files_for(filing: Filing, keywords: [Text]) -> List<MailFile> {
   require keywords.size <= max_keywords
-  claim result.size == 1 + entry.copies.size and is_filed(result, entry)
-  claim every file in result { file.is_for(entry, keywords) }
+  claim result.size == 1 + filing.copies.size and is_filed(result, filing)
+  claim every file in result { file.is_for(filing, keywords) }
 
-  flags = flags_for(entry, keywords)
-  var folders: List<Text> = [entry.home]
-  folders.extend(entry.copies)
-  folders.map(folder => MailFile { id: entry.id, folder, flags })
+  flags = flags_for(filing, keywords)
+  var folders: List<Text> = [filing.home]
+  folders.extend(filing.copies)
+  folders.map(folder => MailFile { id: filing.id, folder, flags })
 }
 
-fn flags_for(entry: Entry, keywords: [Text]) -> Text {
+fn flags_for(filing: Filing, keywords: [Text]) -> Text {
   require keywords.size <= max_keywords
-  claim are_flags_for(result, entry, keywords)
+  claim are_flags_for(result, filing, keywords)
 
   var flags = ""
-  if entry.home == "Drafts" { flags.push('D') }
-  if entry.flagged { flags.push('F') }
-  if entry.read { flags.push('S') }
+  if filing.home == "Drafts" { flags.push('D') }
+  if filing.flagged { flags.push('F') }
+  if filing.read { flags.push('S') }
   for at, keyword in keywords {
-    if entry.keywords.has(keyword) { flags.push('a' + u8(at)) }
+    if filing.keywords.has(keyword) { flags.push('a' + u8(at)) }
   }
 
   flags

@@ -9,7 +9,7 @@ import settings
 import system
 import unicode
 import ./copies
-import ./export
+import ./json_lines
 import ./headers
 import ./labels { Label, Spellings }
 import ./maildir { Item, Layout }
@@ -23,7 +23,7 @@ import ./takeout { Mailbox, Original }
 
 // The plan is for the export's messages, and for the budget and the keywords that the user gave.
 claim before plans.make(listed, _, _) {
-  (last export.parse returned parsed and parsed == listed)
+  (last json_lines.parse returned parsed and parsed == listed)
     or (last takeout.parse returned mailbox and mailbox.listed == listed)
 }
 
@@ -114,7 +114,10 @@ fn read_export(options: Options, edit spellings: Spellings) -> Export {
   var (input, source) = open_source(options.export)
   _ = input.fill(mboxrd.mark.size)
   if not input.buffered().starts_with(mboxrd.mark) {
-    listed = export.parse(edit spellings, () => input.next()) catch export.InvalidLine(line) {
+    listed = json_lines.parse(
+      edit spellings,
+      () => input.next(),
+    ) catch json_lines.InvalidLine(line) {
       refuse_to_overwrite(options.manifest, source)  // A wrong option comes before a bad line.
       fail line
     }
@@ -175,7 +178,7 @@ fn refuse_to_overwrite(manifest_file: cli.File?, source: io.Stat?) {
 
   // Any file could have fed a pipe, so only an earlier manifest is safe to replace.
   io.reader(path).each_line(line => {
-    if line.trim().is_empty() or manifest.is_entry(line) { return }
+    if line.trim().is_empty() or manifest.is_filing(line) { return }
     fail UsageError {
       reason: "the manifest would overwrite a file that may be the export, and is no manifest",
     }
@@ -477,7 +480,7 @@ fn main() -> u8 {
   options = cli.read<Options>("refolder") catch e { return cli.report(e) }
   run(options) catch e {
     return match e {
-      export.InvalidLine(line) => report_error(1, "line {line.number}: {line.reason}")
+      json_lines.InvalidLine(line) => report_error(1, "line {line.number}: {line.reason}")
       ExportError(refusal) => report_error(1, refusal.reason)
       copies.BudgetTooSmall(short) => report_error(1, describe_shortage(short))
       UsageError(refusal) => report_error(2, refusal.reason)

@@ -4,7 +4,8 @@ import ./deliveries { Delivery }
 import ./labels { Label }
 import ./plans { Plan }
 
-pub data Entry is Json {
+// What one line says: where a message goes, and in what state.
+pub data Filing is Json {
   id: Text,
   size: Size,
   read: Bool,
@@ -14,14 +15,15 @@ pub data Entry is Json {
   keywords: List<Text>,
 }
 
-// No line of an export is one, since it has `labels`.
-pub fn is_entry(text: [u8]) -> Bool {
-  _ = json.decode_strict<Entry>(text) catch _ { return false }
+// Whether a line is one of a manifest's. No export passes for a manifest, since each line of JSON
+// Lines has `labels`, and an mbox's first line isn't JSON.
+pub fn is_filing(text: [u8]) -> Bool {
+  _ = json.decode_strict<Filing>(text) catch _ { return false }
   true
 }
 
-// Whether an entry says just what was planned for a message.
-pub spec fn Entry.describes(self, delivery: Delivery, plan: Plan) -> Bool {
+// Whether a filing says just what was planned for a message.
+pub spec fn Filing.describes(self, delivery: Delivery, plan: Plan) -> Bool {
   message = delivery.message
   @id == message.id
     and @size == message.size
@@ -47,7 +49,9 @@ pub spec fn are_names_of(listed: [Text], labels: [Label], names: Map<Label, Text
 }
 
 pub spec fn is_line_for(line: [u8], delivery: Delivery, plan: Plan) -> Bool {
-  any entry: Entry { json.spells(line, entry) and entry.describes(delivery, plan) }
+  any filing: Filing {
+    json.spells(line, filing) and filing.describes(delivery, plan)
+  }
 }
 
 // Whether a text has a line for each delivery, in order, and nothing else.
@@ -59,18 +63,18 @@ pub spec fn lists(text: [u8], plan: Plan) -> Bool {
 }
 
 // What the plan's rules come to for someone who only has the manifest's names.
-pub proof fn names_do_no_harm(plan: Plan, at: Size, entry: Entry) {
-  require at < plan.deliveries.size, entry.describes(plan.deliveries[at], plan)
+pub proof fn names_do_no_harm(plan: Plan, at: Size, filing: Filing) {
+  require at < plan.deliveries.size, filing.describes(plan.deliveries[at], plan)
 
   spec delivery = plan.deliveries[at]
   spec message = delivery.message
 
-  claim (entry.home == "Trash") == message.labels.has(:trash)
-  claim (entry.home == "Trash" or entry.home == "Junk") == message.is_in_bin()
-  claim every name in entry.copies { name != "Trash" and name != "Junk" and name != entry.home }
-  claim entry.copies.all_distinct(name => name)
+  claim (filing.home == "Trash") == message.labels.has(:trash)
+  claim (filing.home == "Trash" or filing.home == "Junk") == message.is_in_bin()
+  claim every name in filing.copies { name != "Trash" and name != "Junk" and name != filing.home }
+  claim filing.copies.all_distinct(name => name)
 
-  pigeonhole(delivery.copies, label => plan.names.folders[label], entry.copies)
+  pigeonhole(delivery.copies, label => plan.names.folders[label], filing.copies)
 }
 
 pub fn render(plan: Plan) -> Text {
@@ -103,15 +107,15 @@ fn line(plan: Plan, delivery: Delivery) -> Text {
   claim is_line_for(result, delivery, plan)
   claim not result.has('\n')
 
-  json.encode(entry_for(plan, delivery))
+  json.encode(filing_for(plan, delivery))
 }
 
-pub fn entry_for(plan: Plan, delivery: Delivery) -> Entry {
+pub fn filing_for(plan: Plan, delivery: Delivery) -> Filing {
   claim result.describes(delivery, plan)
 
   message = delivery.message
   keywords = message.labels.filter(label => plan.roles.role(label) is :keyword)
-  Entry {
+  Filing {
     id: message.id,
     size: message.size,
     read: message.is_read,

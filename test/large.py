@@ -48,27 +48,27 @@ def command(budget, complete):
 def plan_and_check(mail, budget, complete=()):
     report = subprocess.check_output(command(budget, complete), text=True)
     with open("manifest") as manifest:
-        entries = [json.loads(line) for line in manifest]
+        filings = [json.loads(line) for line in manifest]
 
-    assert sorted(entry["id"] for entry in entries) == sorted(mail)
-    assert len({keyword for entry in entries for keyword in entry["keywords"]}) <= KEYWORDS
-    homes = {entry["id"]: entry["home"] for entry in entries}
+    assert sorted(filing["id"] for filing in filings) == sorted(mail)
+    assert len({keyword for filing in filings for keyword in filing["keywords"]}) <= KEYWORDS
+    homes = {filing["id"]: filing["home"] for filing in filings}
     total = 0
-    for entry in entries:
-        message = mail[entry["id"]]
-        total += message["size"] * (1 + len(entry["copies"]))
-        assert entry["read"] == message["read"]
-        if entry["home"] not in ("Trash", "Junk"):
-            assert set(complete) & set(message["labels"]) <= {entry["home"], *entry["copies"]}
+    for filing in filings:
+        message = mail[filing["id"]]
+        total += message["size"] * (1 + len(filing["copies"]))
+        assert filing["read"] == message["read"]
+        if filing["home"] not in ("Trash", "Junk"):
+            assert set(complete) & set(message["labels"]) <= {filing["home"], *filing["copies"]}
 
         fixed = [home for label, home in FIXED_HOMES.items() if label in message["labels"]]
         if fixed:
-            assert entry["home"] == fixed[0]
+            assert filing["home"] == fixed[0]
             continue
 
-        assert not {entry["home"], *entry["copies"]} & set(FIXED_HOMES.values())
+        assert not {filing["home"], *filing["copies"]} & set(FIXED_HOMES.values())
         if message["in_reply_to"]:
-            assert homes[message["in_reply_to"]] in (entry["home"], *FIXED_HOMES.values())
+            assert homes[message["in_reply_to"]] in (filing["home"], *FIXED_HOMES.values())
 
     assert total <= budget
     return report

@@ -80,15 +80,15 @@ def read_maildir():
 
 def planned_files(mail):
     with open("manifest") as manifest:
-        entries = [json.loads(line) for line in manifest]
-    assert [entry["id"] for entry in entries] == list(mail)
+        filings = [json.loads(line) for line in manifest]
+    assert [filing["id"] for filing in filings] == list(mail)
 
     files = collections.Counter()
-    for entry in entries:
-        digest, date, is_read = mail[entry["id"]]
-        flags = "D" * (entry["home"] == "Drafts") + "F" * entry["flagged"] + "S" * is_read
-        for folder in [entry["home"], *entry["copies"]]:
-            files[folder, digest, date, (*flags, *entry["keywords"])] += 1
+    for filing in filings:
+        digest, date, is_read = mail[filing["id"]]
+        flags = "D" * (filing["home"] == "Drafts") + "F" * filing["flagged"] + "S" * is_read
+        for folder in [filing["home"], *filing["copies"]]:
+            files[folder, digest, date, (*flags, *filing["keywords"])] += 1
     return files
 
 

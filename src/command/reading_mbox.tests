@@ -206,7 +206,7 @@ test "entries of an mbox are one message only if they give the same bytes" with 
     expect run_command("mail --budget 900 -o out")
       == CommandResult { stdout: twins_report, stderr: all_read_warning }
     saved = read_file("out") else panic("no manifest")
-    expect saved.lines().map(line => json.decode_strict<manifest.Entry>(line).id)
+    expect saved.lines().map(line => json.decode_strict<manifest.Filing>(line).id)
       == ["<a@x>", "<a@x>#3", "<a@x>#4", "#5", "#6"]
   })
 }

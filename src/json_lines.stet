@@ -1,4 +1,4 @@
-// Reads the export, which has a JSON object on each line.
+// Reads an export in JSON Lines, which has a JSON object on each line. takeout.stet reads an mbox.
 import json { Json }
 import unicode
 import ./labels { Spellings }
