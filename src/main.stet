@@ -1,13 +1,15 @@
-// The command line, the files and the exit codes. No other module uses a port.
+// The files, the order of a run and its exit codes. No other module uses a port.
 import cli
 import error
 import file_changes
 import file_details
 import file_trees
 import io
-import settings
 import system
 import unicode
+import ./command_line {
+  Options, UsageError, parse_budget, pinned_roles, spellings_with, unknown_label,
+}
 import ./copies
 import ./json_lines
 import ./headers
@@ -18,7 +20,6 @@ import ./mboxrd
 import ./messages { Message }
 import ./plans { Plan, Server }
 import ./report
-import ./roles { Role, Roles }
 import ./takeout { Mailbox, Original }
 
 // The plan is for the export's messages, and for the budget and the keywords that the user gave.
@@ -60,52 +61,8 @@ claim before write_tree(_, items, _, _) {
 
 claim never uses files except [files.read, save, save_after, write_tree]
 
-// Moves a mailbox with labels onto a server with folders.
-data Options {
-  export: cli.FileOrDash,  // an mbox or a list of messages as JSON Lines, or - for standard input
-  budget: Text,  // the most that all the mail may take, such as 500MB or 20GiB
-  keywords: Size = 5,  // how many keywords the server offers
-  manifest: cli.File?,  // write the delivery manifest here
-  maildir: cli.File?,  // deliver an mbox's mail to this new Maildir
-  as_folder: List<Text>,  // make this label a folder
-  complete: List<Text>,  // make this label a folder with all its mail, before other copies
-  as_keyword: List<Text>,  // make this label a keyword
-  drop: List<Text>,  // spend no folder, keyword or space on this label
-  rename: List<(Text, Text)>,  // read the label OLD as NEW, as in Papierkorb=Trash
-}
-
-Options is cli.Cli {
-  export as "EXPORT",
-  budget as "--budget SIZE",
-  manifest as "-o --manifest FILE",
-  maildir as "--maildir DIR",
-  as_folder as "--as-folder LABEL",
-  complete as "--complete LABEL",
-  as_keyword as "--as-keyword LABEL",
-  drop as "--drop LABEL",
-  rename as "--rename OLD=NEW"
-}
-
-type UsageError { reason: Text }
 type ExportError { reason: Text }
 type DeliveryError { reason: Text }
-
-fn parse_budget(text: Str) -> Size {
-  bytes = settings.SizeBase.decimal.parse_size(text)
-    else fail UsageError { reason: "--budget has to be a size, such as 500MB or 20GiB" }
-  Size.of(bytes) else fail UsageError { reason: "--budget can't be over 64PiB" }
-}
-
-fn spellings_with(renames: [(Text, Text)]) -> Spellings {
-  var renamed = Set<Text>()
-  for (old_name, new_name) in renames {
-    if unicode.trim(new_name).is_empty() or not renamed.add(unicode.name_key(old_name)) {
-      fail UsageError { reason: "--rename needs exactly one new name for \"{old_name}\"" }
-    }
-  }
-
-  Spellings(renames)
-}
 
 // Only an mbox has `originals`.
 data Export { listed: List<Message>, originals: Map<Text, Original>? }
@@ -235,37 +192,6 @@ fn warn(warning: Str) {
 }
 
 fn quoted_list(names: [Text]) -> Text { names.map(name => "\"{name}\"").join(", ") }
-
-fn pinned_roles(options: Options, used: Set<Label>, edit spellings: Spellings) -> Roles {
-  claim if succeeds {
-    result.keywords.size <= options.keywords and result.pins_each_complete_label()
-  }
-
-  var pins = Roles {}
-  for (role, names, is_complete) in [
-    (Role.folder, options.as_folder, false),
-    (Role.folder, options.complete, true),
-    (Role.keyword, options.as_keyword, false),
-    (Role.dropped, options.drop, false),
-  ] {
-    for name in names {
-      label = spellings.resolve(name)
-      if not used.has(label) { fail unknown_label(name) }
-      pins.pin(label, role) catch e { fail UsageError { reason: "\"{name}\" {e.reason}" } }
-      if is_complete { pins.complete.add(label) }
-    }
-  }
-
-  if pins.keywords.size > options.keywords {
-    fail UsageError { reason: "--as-keyword names more labels than --keywords allows" }
-  }
-
-  pins
-}
-
-fn unknown_label(name: Str) -> UsageError {
-  UsageError { reason: "no message has the label \"{name}\"" }
-}
 
 // Unlike `io.save`, this refuses a device, which can't be replaced whole.
 fn save(path: Path, text: Str) { io.save_with(path, add => add(text)) }
