@@ -6,21 +6,18 @@ import file_details
 import file_trees
 import io
 import system
-import unicode
-import ./command_line {
-  Options, UsageError, parse_budget, pinned_roles, spellings_with, unknown_label,
-}
+import ./command_line { Options, UsageError, parse_budget, pinned_roles, spellings_with }
 import ./copies
 import ./json_lines
-import ./headers
-import ./labels { Label, Spellings }
+import ./labels { Spellings }
 import ./maildir { Item, Layout }
 import ./manifest
 import ./mboxrd
 import ./messages { Message }
 import ./plans { Plan, Server }
 import ./report
-import ./takeout { Mailbox, Original }
+import ./takeout { Original }
+import ./checks { ExportError, check_export, check_mbox }
 
 // The plan is for the export's messages, and for the budget and the keywords that the user gave.
 claim before plans.make(listed, _, _) {
@@ -61,7 +58,6 @@ claim before write_tree(_, items, _, _) {
 
 claim never uses files except [files.read, save, save_after, write_tree]
 
-type ExportError { reason: Text }
 type DeliveryError { reason: Text }
 
 // Only an mbox has `originals`.
@@ -85,33 +81,8 @@ fn read_export(options: Options, edit spellings: Spellings) -> Export {
 
   mailbox = takeout.parse(edit spellings, () => input.next())
   refuse_to_overwrite(options.manifest, source)
-  check_mbox(mailbox)
+  check_mbox(mailbox, warn)
   Export { listed: mailbox.listed, originals: mailbox.originals }
-}
-
-fn check_mbox(mailbox: Mailbox) {
-  if not mailbox.has_labels_field {
-    fail ExportError { reason: "no message in the mbox has the field {headers.labels_field}" }
-  }
-
-  // This comes before the next refusal, since a cut can leave a stray piece of a `From ` line.
-  if mailbox.may_be_cut_off {
-    warn("the mbox doesn't end with an empty line, so it may be cut off")
-  }
-
-  if not mailbox.stray_lines.is_empty() {
-    noun = if mailbox.stray_lines.size == 1 { "line" } else { "lines" }
-    numbers = mailbox.stray_lines.map(number => "{number}").join(", ")
-    fault = "a From line that isn't Takeout's starts a message with no {headers.labels_field}"
-    fail ExportError { reason: "{noun} {numbers}: {fault}: put > before it if it's text" }
-  }
-
-  if mailbox.listed.all(message => message.is_read) {
-    warn(
-      "no message in the mbox is unread, so all mail counts as read; an export in another "
-        + "language needs --rename NAME=Unread, and renames for trash and spam too"
-    )
-  }
 }
 
 // Also returns what the bytes come from, if that's known.
@@ -142,56 +113,7 @@ fn refuse_to_overwrite(manifest_file: cli.File?, source: io.Stat?) {
   })
 }
 
-fn check_export(listed: [Message], options: Options, spellings: Spellings) {
-  // A pipe looks finished even if the program that fed it failed.
-  if listed.is_empty() { fail ExportError { reason: "the export has no messages" } }
-
-  reused = messages.reused_ids(listed)
-  if not reused.is_empty() {
-    advice = "give each message its own id: {quoted_list(reused)}"
-    fail ExportError { reason: "lines with one id differ in size, so {advice}" }
-  }
-
-  for (old_name, _) in options.rename {
-    if not spellings.has_seen(old_name) { fail unknown_label(old_name) }
-  }
-
-  refuse_rival_bins(spellings)
-  warn_of_guessed_bins(spellings)
-  for id in messages.conflicting_ids(listed) {
-    Log.line("refolder: warning: merged lines for {id} that differ in read state or trash")
-  }
-}
-
-// A mailbox has one trash and one spam, so a second label for either may be the user's own.
-fn refuse_rival_bins(spellings: Spellings) {
-  var rivals = List<Text>()
-  for bin in [Label.trash, :spam] {
-    names = spellings.names_of(bin)
-    if names.size > 1 {
-      rivals.push("for {bin.title().lower_ascii()} ({quoted_list(names)})")
-    }
-  }
-
-  if rivals.is_empty() { return }
-  advice = "use --rename to give them one name, or to keep your own apart"
-  fail UsageError { reason: "several labels stand {rivals.join(" and ")}: {advice}" }
-}
-
-fn warn_of_guessed_bins(spellings: Spellings) {
-  for bin in [Label.trash, :spam] {
-    for name in spellings.names_of(bin) {
-      if unicode.name_key(name) == unicode.name_key(bin.title()) { continue }
-      warn("read the label \"{name}\" as {bin.title()}; if it's your own, use --rename")
-    }
-  }
-}
-
-fn warn(warning: Str) {
-  Log.line("refolder: warning: {system.unquoted_line(warning)}")
-}
-
-fn quoted_list(names: [Text]) -> Text { names.map(name => "\"{name}\"").join(", ") }
+fn warn(warning: LogLine) { Log.line("refolder: warning: {warning}") }
 
 // Unlike `io.save`, this refuses a device, which can't be replaced whole.
 fn save(path: Path, text: Str) { io.save_with(path, add => add(text)) }
@@ -320,7 +242,7 @@ fn write_tree(dir: Path, items: [Item], mbox: Mbox, options: Options) {
   }) catch error.Error(e) {
     // If it has its name, then it's whole, and only the sync of that name failed.
     if is_built and e.code != "exists" and has_last_file(dir, items) {
-      Log.line("refolder: warning: the Maildir is whole, but the disk failed as it was named")
+      warn("the Maildir is whole, but the disk failed as it was named")
       return io.sync_parent(dir)
     }
 
@@ -328,7 +250,7 @@ fn write_tree(dir: Path, items: [Item], mbox: Mbox, options: Options) {
   }
 
   if not undated.is_empty() {
-    Log.line("refolder: warning: the disk didn't take the dates of {undated.size} of the files")
+    warn("the disk didn't take the dates of {undated.size} of the files")
   }
 }
 
@@ -349,7 +271,7 @@ fn deliver(dir: Path, plan: Plan, items: [Item], mbox: Mbox, options: Options) {
     is_delivered = true
   }) catch io.Error(failure) {
     if not is_delivered { fail failure }
-    Log.line("refolder: warning: the Maildir is whole, but its manifest has to be saved again")
+    warn("the Maildir is whole, but its manifest has to be saved again")
     save(file.path(), text)
   }
 }
@@ -372,7 +294,7 @@ fn run(options: Options) {
   mbox = if options.maildir is some(dir) { open_for_delivery(options, dir.path()) } else { none }
   exported = read_export(options, edit spellings)
   if mbox is some(opened) { opened.refuse_if_changed(options) }
-  check_export(exported.listed, options, spellings)
+  check_export(exported.listed, options.rename, spellings, warn)
   used = messages.used_labels(exported.listed)
   var pins = pinned_roles(options, used, edit spellings)
   if exported.originals is not none { takeout.drop_automatic_labels(edit pins, used) }
