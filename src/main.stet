@@ -8,7 +8,7 @@ import io
 import system
 import ./command_line { Options, UsageError, parse_budget, pinned_roles, spellings_with }
 import ./copies
-import ./json_lines
+import ./json_lines { InvalidLine }
 import ./labels { Spellings }
 import ./maildir { Item, Layout }
 import ./manifest
@@ -16,7 +16,7 @@ import ./mboxrd
 import ./messages { Message }
 import ./plans { Plan, Server }
 import ./report
-import ./takeout { Original }
+import ./takeout { Mailbox, Original }
 import ./checks { ExportError, check_export, check_mbox }
 
 // The plan is for the export's messages, and for the budget and the keywords that the user gave.
@@ -47,7 +47,7 @@ claim before save_after(_, text, _) {
 }
 
 // The Maildir that's written is the one that was laid out for the plan.
-claim before write_tree(_, items, _, _) {
+claim before write_tree(_, items, _) {
   last plans.make returned plan
     and last maildir.lay_out(given) returned layout
     and identical(given, plan)
@@ -60,29 +60,46 @@ claim never uses files except [files.read, save, save_after, write_tree]
 
 type DeliveryError { reason: Text }
 
-// Only an mbox has `originals`.
-data Export { listed: List<Message>, originals: Map<Text, Original>? }
+type Export = json_lines(List<Message>) | mbox(Mailbox)
+
+fn Export.listed(self) -> [Message] {
+  match self {
+    :json_lines(listed) => listed
+    :mbox(mailbox) => mailbox.listed
+  }
+}
+
+type Parsed = whole(Export) | stopped_at(InvalidLine)
 
 fn read_export(options: Options, edit spellings: Spellings) -> Export {
-  var (input, source) = open_source(options.export)
-  _ = input.fill(mboxrd.mark.size)
-  if not input.buffered().starts_with(mboxrd.mark) {
-    listed = json_lines.parse(
-      edit spellings,
-      () => input.next(),
-    ) catch json_lines.InvalidLine(line) {
-      refuse_to_overwrite(options.manifest, source)  // A wrong option comes before a bad line.
-      fail line
-    }
-
-    refuse_to_overwrite(options.manifest, source)
-    return Export { listed, originals: none }
+  claim if succeeds {
+    every message in result.listed() { message.has_each_label_once() }
   }
 
-  mailbox = takeout.parse(edit spellings, () => input.next())
+  var (input, source) = open_source(options.export)
+  parsed = parse_export(edit input, edit spellings)
   refuse_to_overwrite(options.manifest, source)
-  check_mbox(mailbox, warn)
-  Export { listed: mailbox.listed, originals: mailbox.originals }
+  export = match take parsed {
+    :whole(whole) => whole
+    :stopped_at(line) => fail line
+  }
+
+  if export is :mbox(mailbox) { check_mbox(mailbox, warn) }
+  export
+}
+
+// A bad line is returned, and isn't yet a failure, since a wrong `-o` has to be refused first.
+fn parse_export(edit input: io.Reader, edit spellings: Spellings) -> Parsed {
+  _ = input.fill(mboxrd.mark.size)
+  if input.buffered().starts_with(mboxrd.mark) {
+    return :whole(:mbox(takeout.parse(edit spellings, () => input.next())))
+  }
+
+  listed = json_lines.parse(edit spellings, () => input.next()) catch InvalidLine(line) {
+    return :stopped_at(line)
+  }
+
+  :whole(:json_lines(listed))
 }
 
 // Also returns what the bytes come from, if that's known.
@@ -135,7 +152,7 @@ fn save_after<E>(path: Path, text: Str, work: fn() fails E | io.Error) {
 }
 
 // The mbox that `--maildir` reads twice, and its state before the first time.
-type Mbox { file: io.File, stamp: Stamp }
+type Mbox { path: Path, file: io.File, stamp: Stamp }
 
 // A file's status time moves even if its modification time is put back.
 data Stamp {
@@ -182,14 +199,13 @@ fn open_for_delivery(options: Options, dir: Path) -> Mbox {
 
   stamp = stamp_of(path) else fail mbox_changed()
   if file.read_exact(0, mboxrd.mark.size) != mboxrd.mark.bytes { fail no_mbox }
-  Mbox { file, stamp }
+  Mbox { path, file, stamp }
 }
 
 fn mbox_changed() -> DeliveryError { DeliveryError { reason: "the mbox changed during the run" } }
 
-fn Mbox.refuse_if_changed(self, options: Options) {
-  path = options.export.path() else panic("the mbox was opened by its name")
-  if stamp_of(path) != @stamp { fail mbox_changed() }
+fn Mbox.refuse_if_changed(self) {
+  if stamp_of(@path) != @stamp { fail mbox_changed() }
 }
 
 fn Mbox.read_again(self, original: Original) -> List<u8> {
@@ -208,7 +224,7 @@ const private_tree = system.TreeOptions {
 pub const piece_bytes = 1 << 20
 
 // Builds the Maildir beside `dir`, syncs it, and only then gives it that name.
-fn write_tree(dir: Path, items: [Item], mbox: Mbox, options: Options) {
+fn write_tree(dir: Path, items: [Item], mbox: Mbox) {
   var next = 0, contents = List<u8>(), written: Size = 0, is_built = false
   undated = file_trees.save_tree(dir, private_tree, none, keep_times: true, (_, out) => {
     if written < contents.size {
@@ -222,7 +238,7 @@ fn write_tree(dir: Path, items: [Item], mbox: Mbox, options: Options) {
     contents = []
     written = 0
     item = items.get(next) else {
-      mbox.refuse_if_changed(options)
+      mbox.refuse_if_changed()
       is_built = true
       return :done
     }
@@ -262,17 +278,17 @@ fn has_last_file(dir: Path, items: [Item]) -> Bool {
 
 // Writes the Maildir and any manifest, or neither. Once the Maildir has its name, the run can only
 // go forward, since a removal that's cut short would leave it neither whole nor absent.
-fn deliver(dir: Path, plan: Plan, items: [Item], mbox: Mbox, options: Options) {
-  file = options.manifest else return write_tree(dir, items, mbox, options)
+fn deliver(dir: Path, plan: Plan, items: [Item], mbox: Mbox, manifest_path: Path?) {
+  path = manifest_path else return write_tree(dir, items, mbox)
   text = manifest.render(plan)
   var is_delivered = false
-  save_after(file.path(), text, () => {
-    write_tree(dir, items, mbox, options)
+  save_after(path, text, () => {
+    write_tree(dir, items, mbox)
     is_delivered = true
   }) catch io.Error(failure) {
     if not is_delivered { fail failure }
     warn("the Maildir is whole, but its manifest has to be saved again")
-    save(file.path(), text)
+    save(path, text)
   }
 }
 
@@ -291,26 +307,51 @@ fn run(options: Options) {
 
   server = Server { budget: parse_budget(options.budget), keyword_limit: options.keywords }
   var spellings = spellings_with(options.rename)
-  mbox = if options.maildir is some(dir) { open_for_delivery(options, dir.path()) } else { none }
-  exported = read_export(options, edit spellings)
-  if mbox is some(opened) { opened.refuse_if_changed(options) }
-  check_export(exported.listed, options.rename, spellings, warn)
-  used = messages.used_labels(exported.listed)
-  var pins = pinned_roles(options, used, edit spellings)
-  if exported.originals is not none { takeout.drop_automatic_labels(edit pins, used) }
-  plan = plans.make(exported.listed, server, pins)
-
-  var layout: Layout? = none
-  if options.maildir is some(dir) and mbox is some(opened) {
-    originals = exported.originals else fail mbox_changed()
-    laid_out = maildir.lay_out(plan)
-    deliver(dir.path(), plan, laid_out.items(originals), opened, options)
-    layout = laid_out
-  } else if options.manifest is some(file) {
-    save(file.path(), manifest.render(plan))
+  report_text = match options.maildir {
+    some(dir) => plan_and_deliver(dir.path(), options, server, edit spellings)
+    none => plan_only(options, server, edit spellings)
   }
 
-  io.with_stdout(add => add(report.render(plan, server, layout)))
+  io.with_stdout(add => add(report_text))
+}
+
+// Saves any manifest, and returns the report.
+fn plan_only(options: Options, server: Server, edit spellings: Spellings) -> Text {
+  export = read_export(options, edit spellings)
+  plan = plan_for(export, options, server, edit spellings)
+  if options.manifest is some(file) { save(file.path(), manifest.render(plan)) }
+  report.render(plan, server, none)
+}
+
+// Writes the Maildir and any manifest, and returns the report.
+fn plan_and_deliver(
+  dir: Path,
+  options: Options,
+  server: Server,
+  edit spellings: Spellings,
+) -> Text {
+  mbox = open_for_delivery(options, dir)
+  export = read_export(options, edit spellings)
+  mbox.refuse_if_changed()
+  plan = plan_for(export, options, server, edit spellings)
+
+  // It began as an mbox does when it was opened.
+  :mbox(mailbox) = export else fail mbox_changed()
+  layout = maildir.lay_out(plan)
+  deliver(dir, plan, layout.items(mailbox.originals), mbox, options.manifest?.path())
+  report.render(plan, server, layout)
+}
+
+fn plan_for(export: Export, options: Options, server: Server, edit spellings: Spellings) -> Plan {
+  proved require every message in export.listed() { message.has_each_label_once() }
+  proved require server.keyword_limit == options.keywords
+
+  listed = export.listed()
+  check_export(listed, options.rename, spellings, warn)
+  used = messages.used_labels(listed)
+  var pins = pinned_roles(options, used, edit spellings)
+  if export is :mbox(_) { takeout.drop_automatic_labels(edit pins, used) }
+  plans.make(listed, server, pins)
 }
 
 fn describe_shortage(short: copies.BudgetTooSmall) -> Text {
@@ -328,7 +369,7 @@ fn main() -> u8 {
   options = cli.read<Options>("refolder") catch e { return cli.report(e) }
   run(options) catch e {
     return match e {
-      json_lines.InvalidLine(line) => report_error(1, "line {line.number}: {line.reason}")
+      InvalidLine(line) => report_error(1, "line {line.number}: {line.reason}")
       ExportError(refusal) => report_error(1, refusal.reason)
       copies.BudgetTooSmall(short) => report_error(1, describe_shortage(short))
       UsageError(refusal) => report_error(2, refusal.reason)
