@@ -223,51 +223,69 @@ const private_tree = system.TreeOptions {
 // `save_tree` keeps the room for what it's handed, so a large message goes to it in pieces.
 pub const piece_bytes = 1 << 20
 
+// How much of a Maildir has been handed to `save_tree`.
+type Progress {
+  next_item: Size = 0,
+  contents: List<u8> = [],  // Those of the file that's being written.
+  written: Size = 0,
+  is_done: Bool = false,
+}
+
+// Puts the next piece of the current file in `out`, or else starts the next item.
+fn Progress.step(edit self, items: [Item], mbox: Mbox, edit out: List<u8>) -> system.UnpackStep {
+  if @written < @contents.size {
+    piece = @contents[@written..].first_items(piece_bytes)
+    out.extend(piece)
+    @written += piece.size
+    return :bytes
+  }
+
+  // This frees one message before the next is read.
+  @contents = []
+  @written = 0
+  item = items.get(@next_item) else {
+    mbox.refuse_if_changed()
+    @is_done = true
+    return :done
+  }
+
+  @next_item += 1
+  match item {
+    :folder(name) => :folder(name, system.EntryMetadata {})
+    :text(name, text) => {
+      @contents = copy text.bytes
+      :file(name, system.EntryMetadata {})
+    }
+    :mail(name, original) => {
+      @contents = mbox.read_again(original)
+      :file(name, system.EntryMetadata { modified: original.date?.seconds() })
+    }
+  }
+}
+
 // Builds the Maildir beside `dir`, syncs it, and only then gives it that name.
 fn write_tree(dir: Path, items: [Item], mbox: Mbox) {
-  var next = 0, contents = List<u8>(), written: Size = 0, is_built = false
+  var progress = Progress {}
   undated = file_trees.save_tree(dir, private_tree, none, keep_times: true, (_, out) => {
-    if written < contents.size {
-      piece = contents[written..].first_items(piece_bytes)
-      out.extend(piece)
-      written += piece.size
-      return :bytes
-    }
-
-    // This frees one message before the next is read.
-    contents = []
-    written = 0
-    item = items.get(next) else {
-      mbox.refuse_if_changed()
-      is_built = true
-      return :done
-    }
-
-    next += 1
-    match item {
-      :folder(name) => :folder(name, system.EntryMetadata {})
-      :text(name, text) => {
-        contents = copy text.bytes
-        :file(name, system.EntryMetadata {})
-      }
-      :mail(name, original) => {
-        contents = mbox.read_again(original)
-        :file(name, system.EntryMetadata { modified: original.date?.seconds() })
-      }
-    }
-  }) catch error.Error(e) {
-    // If it has its name, then it's whole, and only the sync of that name failed.
-    if is_built and e.code != "exists" and has_last_file(dir, items) {
-      warn("the Maildir is whole, but the disk failed as it was named")
-      return io.sync_parent(dir)
-    }
-
-    fail DeliveryError { reason: "the mail can't be written: {e.operator_message()}" }
+    progress.step(items, mbox, edit out)
+  }) catch error.Error(failure) {
+    return recover_if_named(dir, items, progress, failure)
   }
 
   if not undated.is_empty() {
     warn("the disk didn't take the dates of {undated.size} of the files")
   }
+}
+
+// If the Maildir has its name, then it's whole, and only the sync of that name failed.
+fn recover_if_named(dir: Path, items: [Item], progress: Progress, failure: error.Error) {
+  is_named = progress.is_done and failure.code != "exists" and has_last_file(dir, items)
+  if not is_named {
+    fail DeliveryError { reason: "the mail can't be written: {failure.operator_message()}" }
+  }
+
+  warn("the Maildir is whole, but the disk failed as it was named")
+  io.sync_parent(dir)
 }
 
 // Tells this run's Maildir from a folder that something else has made meanwhile.
