@@ -1,7 +1,7 @@
 // Reads an mbox, as Google Takeout writes it.
 import sha256
 import unicode
-import ./headers
+import ./headers { Header }
 import ./labels { Label, Spellings }
 import ./mboxrd
 import ./messages { Message }
@@ -23,23 +23,17 @@ pub fn Original.message_in(self, entry: [u8]) -> List<u8>? {
   if sha256.sha256(bytes) == @digest { bytes } else { none }
 }
 
-// The distinct messages of the entries so far.
+// The distinct messages of an mbox, and the signs that it may be damaged.
 pub type Mailbox {
   pub readonly listed: List<Message> = [],
   pub readonly originals: Map<Text, Original> = Map(),  // By each message's id.
   pub readonly has_labels_field: Bool = false,
   pub readonly stray_lines: List<Size> = [],  // Where each entry starts that may be just text.
   pub readonly may_be_cut_off: Bool = false,
-  digests: Set<Digest> = Set(),
-  entry_count: Size = 0,
-  lines_read: Size = 0,
-  bytes_read: Size = 0,
 }
   // No two messages share an id, so planning never merges them.
   claim @listed.all_distinct(message => message.id)
   claim every message in @listed { @originals.has(message.id) and message.has_each_label_once() }
-  // An entry is only passed over for a message that's listed.
-  claim every digest in @digests { @lists(digest) }
 
 spec fn Mailbox.lists(self, digest: Digest) -> Bool {
   any message in @listed {
@@ -49,44 +43,89 @@ spec fn Mailbox.lists(self, digest: Digest) -> Bool {
 
 // `source` returns the next chunk of the mbox, or none at its end.
 pub fn parse<E>(edit spellings: Spellings, source: fn() -> List<u8>? fails E) -> Mailbox {
-  var mailbox = Mailbox {}
-  mboxrd.each_entry(source, entry => mailbox.add(entry, edit spellings))
-  mailbox
+  var reader = Reader {}
+  mboxrd.each_entry(source, entry => reader.add(entry, edit spellings))
+  reader.mailbox
 }
 
-fn Mailbox.add(edit self, entry: [u8], edit spellings: Spellings) {
+// Where an entry starts. Entries and lines are numbered from 1.
+data Position { entry_number: Size = 1, line_number: Size = 1, offset: Size = 0 }
+
+fn Position.after(self, entry: [u8]) -> Position {
+  Position {
+    entry_number: @entry_number + 1,
+    line_number: @line_number + entry.count(byte => byte == '\n'),
+    offset: @offset + entry.size,
+  }
+}
+
+// The mailbox so far, and what it takes to go on with the next entry.
+type Reader {
+  mailbox: Mailbox = Mailbox {},
+  digests: Set<Digest> = Set(),
+  position: Position = Position {},
+}
+  // An entry is only passed over for a message that's listed.
+  claim every digest in @digests { @mailbox.lists(digest) }
+
+fn Reader.add(edit self, entry: [u8], edit spellings: Spellings) {
   // The entry's message is listed, and takes the place of no other.
-  claim @lists(sha256.sha256(mboxrd.message_of(entry)))
-  claim @listed.starts_with(old @listed)
-  claim every id, first in old @originals { @originals.get(id) == first }
+  claim @mailbox.lists(sha256.sha256(mboxrd.message_of(entry)))
+  claim @mailbox.listed.starts_with(old @mailbox.listed)
+  claim every id, first in old @mailbox.originals { @mailbox.originals.get(id) == first }
 
   bytes = mboxrd.message_of(entry)
-  digest = sha256.sha256(bytes)
-  original = Original { at: @bytes_read, size: entry.size, date: mboxrd.date_of(entry), digest }
   header = headers.parse(bytes)
-  if @entry_count > 0 and header.labels is none and not starts_as_takeout_does(entry) {
-    @stray_lines.push(@lines_read + 1)
+  @mailbox.note_damage(entry, header, @position)
+
+  digest = sha256.sha256(bytes)
+  if @digests.add(digest) {
+    (is_read, labels) = read_labels(header.labels else [], edit spellings)
+    (id, links) = id_and_links(header, @position.entry_number, @mailbox.originals)
+    @mailbox.list(
+      Message { id, size: bytes.size, is_read, labels, links },
+      Original { at: @position.offset, size: entry.size, date: mboxrd.date_of(entry), digest },
+    )
   }
 
-  @entry_count += 1
-  @lines_read += entry.count(byte => byte == '\n')
-  @bytes_read += entry.size
-  @may_be_cut_off = not mboxrd.ends_with_empty_line(entry)
-  if not @digests.add(digest) { return }
+  @position = @position.after(entry)
+}
 
+// Call this for every entry, since one that repeats a message can be stray or cut off too.
+fn Mailbox.note_damage(edit self, entry: [u8], header: Header, position: Position) {
   if header.labels is not none { @has_labels_field = true }
-  (is_read, labels) = read_labels(header.labels else [], edit spellings)
+  if is_stray(entry, header, position) { @stray_lines.push(position.line_number) }
 
-  // A Message-ID ends in `>`, so no sender can choose one that looks like a numbered id.
-  var id: Text = header.id else "", links = header.links
-  if header.id is none or @originals.has(id) {
-    if header.id is some(taken) { links.push(taken) }
-    id.add("#{@entry_count}")
-  }
+  // Each entry overwrites this, since only the last can be cut off. An earlier one that lacks its
+  // empty line was still followed by more.
+  @may_be_cut_off = not mboxrd.ends_with_empty_line(entry)
+}
 
-  if @originals.has(id) { panic("no other entry has this number") }
-  @originals[id] = original
-  @listed.push(Message { id, size: bytes.size, is_read, labels, links })
+fn Mailbox.list(edit self, take message: Message, original: Original) {
+  proved require message.has_each_label_once()
+
+  if @originals.has(message.id) { panic("no other entry has this number") }
+  @originals[message.id] = original
+  @listed.push(message)
+}
+
+// An id that's missing or taken gets the entry's number, and a taken one becomes a link. A
+// Message-ID ends in `>`, so no sender can choose one that looks like a numbered id.
+fn id_and_links(
+  header: Header,
+  entry_number: Size,
+  taken: Map<Text, Original>,
+) -> (Text, List<Text>) {
+  var links = header.links
+  id = header.id else return ("#{entry_number}", links)
+  if not taken.has(id) { return (id, links) }
+  links.push(id)
+  ("{id}#{entry_number}", links)
+}
+
+// Whether an entry may be just a piece of the message before it.
+fn is_stray(entry: [u8], header: Header, position: Position) -> Bool {
+  position.entry_number > 1 and header.labels is none and not starts_as_takeout_does(entry)
 }
 
 // Takeout's `From ` lines begin like "From 1601@xxx ".
