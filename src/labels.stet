@@ -68,18 +68,25 @@ pub fn Spellings.new(renames: [(Text, Text)] = []) -> Spellings {
   }
 }
 
-pub fn Spellings.resolve(edit self, old_name: Str) -> Label {
+// A name after any rename, with its key before and after.
+pub data Renamed { name: Text, key: Text, old_key: Text }
+
+// Notes that a name was seen, and applies any rename. That makes no label yet.
+pub fn Spellings.mark_seen(edit self, old_name: Str) -> Renamed {
   old_key = unicode.name_key(old_name)
-  name: Str = @renames.get(old_key) else old_name
   @seen.add(old_key)
-  @by_key.get_or_insert_by(unicode.name_key(name), () => first_spelling(unicode.trim(name))).label
+  name = @renames.get(old_key) else return Renamed { name: old_name, key: old_key, old_key }
+  Renamed { name, key: unicode.name_key(name), old_key }
 }
 
-// Returns a name's key before and after any rename. It then counts as seen, but makes no label.
-pub fn Spellings.keys_of(edit self, old_name: Str) -> (Text, Text) {
-  old_key = unicode.name_key(old_name)
-  @seen.add(old_key)
-  (old_key, unicode.name_key(@renames.get(old_key) else old_name))
+// Returns the label that a name stands for, and makes it if it's new.
+pub fn Spellings.add_label(edit self, renamed: Renamed) -> Label {
+  @by_key.get_or_insert_by(renamed.key, () => first_spelling(unicode.trim(renamed.name))).label
+}
+
+pub fn Spellings.resolve(edit self, old_name: Str) -> Label {
+  renamed = @mark_seen(old_name)
+  @add_label(renamed)
 }
 
 fn first_spelling(name: Str) -> Spelling {

@@ -112,7 +112,7 @@ fn Mailbox.list(edit self, take message: Message, original: Original) {
 // An id that's missing or taken gets the entry's number, and a taken one becomes a link. A
 // Message-ID ends in `>`, so no sender can choose one that looks like a numbered id.
 fn id_and_links(
-  header: Header,
+  take header: Header,
   entry_number: Size,
   taken: Map<Text, Original>,
 ) -> (Text, List<Text>) {
@@ -139,9 +139,11 @@ fn starts_as_takeout_does(entry: [u8]) -> Bool {
 fn read_labels(names: [Text], edit spellings: Spellings) -> (Bool, List<Label>) {
   var is_read = true, labels = Set<Label>()
   for name in names {
-    (old_key, new_key) = spellings.keys_of(name)
-    if old_key == "unread" or new_key == "unread" { is_read = false }
-    if new_key is not "unread" | "opened" | "archived" { labels.add(spellings.resolve(name)) }
+    renamed = spellings.mark_seen(name)
+    if renamed.old_key == "unread" or renamed.key == "unread" { is_read = false }
+    if renamed.key is not "unread" | "opened" | "archived" {
+      labels.add(spellings.add_label(renamed))
+    }
   }
 
   (is_read, labels.keys())
