@@ -87,6 +87,8 @@ fn run(options: Options) {
 
 // Saves any manifest, and returns the report.
 fn plan_only(options: Options, server: Server, edit spellings: Spellings) -> Text {
+  proved require server.keyword_limit == options.keywords
+
   export = read_export(options, edit spellings)
   plan = plan_for(export, options, server, edit spellings)
   if options.manifest is some(file) { save(file.path(), manifest.render(plan)) }
@@ -100,6 +102,8 @@ fn plan_and_deliver(
   server: Server,
   edit spellings: Spellings,
 ) -> Text {
+  proved require server.keyword_limit == options.keywords
+
   mbox = open_for_delivery(options, dir)
   export = read_export(options, edit spellings)
   mbox.refuse_if_changed()
@@ -115,6 +119,7 @@ fn plan_and_deliver(
 fn plan_for(export: Export, options: Options, server: Server, edit spellings: Spellings) -> Plan {
   proved require every message in export.listed() { message.has_each_label_once() }
   proved require server.keyword_limit == options.keywords
+  claim if succeeds { result.deliveries.size > 0 }
 
   listed = export.listed()
   check_export(listed, options.rename, spellings, warn)
