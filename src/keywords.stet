@@ -16,6 +16,13 @@ fn Goal.is_met(self, saved_bytes: i128) -> Bool {
   self is :save_bytes(bytes) and saved_bytes >= bytes
 }
 
+// Whether the only keywords that would be cut or coded are among those that were asked for.
+pub spec fn are_readable_or_asked_for(keywords: Set<Label>, asked_for: Set<Label>) -> Bool {
+  every label in keywords {
+    if names.has_readable_keyword(label) returns is_readable { is_readable or asked_for.has(label) }
+  }
+}
+
 // Adds keywords one at a time, the one that's worth most first, until the goal is met or none is
 // worth anything. A label stays a folder if its keyword would be cut or coded.
 pub fn choose(
@@ -33,11 +40,7 @@ pub fn choose(
     }
   }
 
-  claim every label in roles.keywords {
-    if names.has_readable_keyword(label) returns is_readable {
-      is_readable or (old roles).keywords.has(label)
-    }
-  }
+  claim are_readable_or_asked_for(roles.keywords, old roles.keywords)
 
   readable = sizes.keys().filter(label => names.has_readable_keyword(label))
   var contests = conversations.map(conversation => homes.candidates(conversation, roles, sizes))

@@ -90,11 +90,7 @@ pub fn make(listed: [Message], server: Server, pins: Roles = Roles {}) -> Plan {
 
   // A keyword is only cut or coded if the user asked for it.
   claim if succeeds {
-    every label in result.roles.keywords {
-      if names.has_readable_keyword(label) returns is_readable {
-        is_readable or pins.keywords.has(label)
-      }
-    }
+    keywords.are_readable_or_asked_for(result.roles.keywords, pins.keywords)
   }
 
   claim if succeeds { identical(result.roles.complete, pins.complete) }
@@ -123,37 +119,14 @@ pub fn make(listed: [Message], server: Server, pins: Roles = Roles {}) -> Plan {
     planned = send_home(merged, grouped, roles, sizes)
   }
 
-  prove every label in roles.keywords {
-    if names.has_readable_keyword(label) returns is_readable {
-      is_readable or pins.keywords.has(label)
-    }
-  }
-
-  prove required_bytes(planned, roles) == required_bytes(planned, pins) by {
-    prove every delivery in planned {
-      delivery.required_copy_count(roles) == delivery.required_copy_count(pins)
-    }
-  }
-
-  prove if pins.complete.is_empty() {
-    required_bytes(planned, roles) == merged.sum(message => message.size)
-  } by {
-    prove every delivery in planned { delivery.required_copy_count(roles) == 0 }
-  }
-
   // Those keywords can move homes, so only now is it known whether the complete labels fit.
+  proof only_complete_labels_require_copies(planned, roles, pins)
   usage = copies.add(edit planned, roles, sizes, server.budget)
-  used = messages.used_labels(merged).keys()
-  prove every delivery in planned {
-    every label in delivery.message.labels { used.has(label) }
-  }
-
-  prove every delivery in planned { delivery.home is :archive or used.has(delivery.home) }
   Plan {
     deliveries: planned,
     conversations: grouped,
     roles,
-    names: names.assign(used, roles),
+    names: name_labels(merged, roles),
     usage,
   }
 }
@@ -166,6 +139,42 @@ fn send_home(
 ) -> List<Delivery> {
   proved require grouped.of_message.size == merged.size and grouped.counts_own_labels(merged)
 
+  // So naming the messages' labels, and Archive, names every home.
+  claim every delivery in result {
+    delivery.home is :archive or any message in merged { message.labels.has(delivery.home) }
+  }
+
   chosen = homes.choose(merged, grouped, roles, sizes)
   List.filled_by(merged.size, at => Delivery { message: merged[at], home: chosen[at] })
+}
+
+fn name_labels(merged: [Message], roles: Roles) -> Names {
+  claim result.folders.has(:archive) and result.keywords.size <= roles.keywords.size
+  claim every message in merged {
+    every label in message.labels {
+      (if roles.has_folder(label) { result.folders.has(label) })
+        and result.keywords.has(label) == (roles.role(label) is :keyword)
+    }
+  }
+
+  names.assign(messages.used_labels(merged).keys(), roles)
+}
+
+// `copies.add` refuses a budget by the final roles, while `make`'s claims only know the pins. The
+// two agree, since no keyword that planning picks is a complete label.
+proof fn only_complete_labels_require_copies(planned: [Delivery], roles: Roles, pins: Roles) {
+  require roles.complete == pins.complete
+  require roles.pins_each_complete_label(), pins.pins_each_complete_label()
+  claim required_bytes(planned, roles) == required_bytes(planned, pins)
+  claim if pins.complete.is_empty() {
+    required_bytes(planned, roles) == planned.sum(delivery => delivery.message.size)
+  }
+
+  prove every delivery in planned {
+    delivery.required_copy_count(roles) == delivery.required_copy_count(pins)
+  }
+
+  prove if pins.complete.is_empty() {
+    every delivery in planned { delivery.required_copy_count(roles) == 0 }
+  }
 }
