@@ -119,8 +119,10 @@ pub fn make(listed: [Message], server: Server, pins: Roles = Roles {}) -> Plan {
     planned = send_home(merged, grouped, roles, sizes)
   }
 
-  // Those keywords can move homes, so only now is it known whether the complete labels fit.
+  // This lets the claims above, which only know the pins, say when the next step fails.
   proof only_complete_labels_require_copies(planned, roles, pins)
+
+  // Those keywords can move homes, so only now is it known whether the complete labels fit.
   usage = copies.add(edit planned, roles, sizes, server.budget)
   Plan {
     deliveries: planned,
@@ -139,7 +141,7 @@ fn send_home(
 ) -> List<Delivery> {
   proved require grouped.of_message.size == merged.size and grouped.counts_own_labels(merged)
 
-  // So naming the messages' labels, and Archive, names every home.
+  // This is why `name_labels` needn't look at the homes.
   claim every delivery in result {
     delivery.home is :archive or any message in merged { message.labels.has(delivery.home) }
   }
@@ -160,8 +162,8 @@ fn name_labels(merged: [Message], roles: Roles) -> Names {
   names.assign(messages.used_labels(merged).keys(), roles)
 }
 
-// `copies.add` refuses a budget by the final roles, while `make`'s claims only know the pins. The
-// two agree, since no keyword that planning picks is a complete label.
+// The final roles require the same bytes as the pins do, since planning never makes a keyword of a
+// complete label.
 proof fn only_complete_labels_require_copies(planned: [Delivery], roles: Roles, pins: Roles) {
   require roles.complete == pins.complete
   require roles.pins_each_complete_label(), pins.pins_each_complete_label()
@@ -172,9 +174,5 @@ proof fn only_complete_labels_require_copies(planned: [Delivery], roles: Roles, 
 
   prove every delivery in planned {
     delivery.required_copy_count(roles) == delivery.required_copy_count(pins)
-  }
-
-  prove if pins.complete.is_empty() {
-    every delivery in planned { delivery.required_copy_count(roles) == 0 }
   }
 }
