@@ -11,23 +11,66 @@ pub type Id = Int where 0 <= it <= 11
 pub type Small = Int where 0 <= it <= 3
 pub type Spare = Int where 0 <= it <= 12
 
-pub table Tag | title: Str {
-  a           | "A"
-  b           | "B"
-  c           | "C"
-  d           | "D"
-  inbox       | "Inbox"
-  sent        | "Sent"
-  other_a     | " a"
-  other_inbox | "\\INBOX"
-  dotted      | "x.y"
-  underscored | "x_y"
-  in_trash    | "Trash/Keep"
-  imap_sent   | "INBOX/Sent"
-  like_junk   | "Jünk"
-  coded       | "Я"
-  longest     | "Work-Customers-Northern-Region-Orders-2019"
-  too_long    | "Work-Customers-Northern-Region-Returns-2019"
+// What the model knows of a label. A name on the server that's left out is just the title.
+pub data Facts {
+  title: Text,
+  folder: Text? = none,
+  keyword: Text? = none,
+  directory: Text? = none,     // In the Maildir, if it's not the folder's name with dots.
+  gives_way_to: Text? = none,  // Its name ends in _2 if that label has the same role.
+  is_readable: Bool = true,    // Whether its keyword is neither cut nor coded.
+  is_automatic: Bool = false,  // Whether an mbox drops it, unless it's pinned.
+}
+
+pub table Tag | facts: Facts {
+  a           | Facts { title: "A" }
+  b           | Facts { title: "B" }
+  c           | Facts { title: "C" }
+  d           | Facts { title: "D" }
+  inbox       | Facts { title: "Inbox", folder: "INBOX", directory: "M" }
+  sent        | Facts { title: "Sent" }
+  other_a     | Facts { title: " a" }
+  other_inbox | Facts { title: "\\INBOX" }
+  dotted      | Facts { title: "x.y", folder: "x_y", keyword: "x_y", gives_way_to: "x_y" }
+  underscored | Facts { title: "x_y" }
+  in_trash    | Facts { title: "Trash/Keep", folder: "_Trash/Keep", keyword: "Trash_Keep" }
+  imap_sent   | Facts { title: "INBOX/Sent", keyword: "INBOX_Sent" }
+  like_junk   | Facts { title: "Jünk", keyword: "Junk_2", directory: "M/.J&APw-nk" }
+  coded       | Facts { title: "Я", keyword: "u042f", directory: "M/.&BC8-", is_readable: false }
+  longest     | Facts { title: "Work-Customers-Northern-Region-Orders-2019" }
+  too_long
+    | Facts {
+      title: "Work-Customers-Northern-Region-Returns-2019",
+      keyword: "Work-Customers-Northern-Region-Returns-201",
+      is_readable: false,
+    }
+}
+
+// These labels are only drawn for an mbox.
+pub table Mark | facts: Facts {
+  unread       | Facts { title: "Unread" }
+  other_unread | Facts { title: "UNREAD" }
+  opened       | Facts { title: "Opened" }
+  archived     | Facts { title: "archived" }
+  important    | Facts { title: "Important", is_automatic: true }
+  category     | Facts { title: "Category X", keyword: "Category_X", is_automatic: true }
+  coded
+    | Facts {
+      title: "Category Я",
+      keyword: "Category_u042f",
+      directory: "M/.Category &BC8-",
+      is_readable: false,
+      is_automatic: true,
+    }
+}
+
+// Spam comes from a Shelf, whose other labels keep their titles.
+const known: List<Facts> = Tag.all.map(tag => tag.facts)
+  + Mark.all.map(mark => mark.facts)
+  + [Facts { title: "Spam", folder: "Junk" }]
+
+fn facts_of(label: Text) -> Facts {
+  known.first_where(facts => facts.title == label) else Facts { title: label }
 }
 
 pub table Shelf | titles: Str {
@@ -90,7 +133,7 @@ fn to_mail(sample: Sample) -> Mail {
     id: "{sample.id}",
     size: sample.size,
     read: sample.is_read,
-    labels: sample.tags.map(tag => "{tag.title}")
+    labels: sample.tags.map(tag => "{tag.facts.title}")
       + sample.shelf.titles.words().map(word => "{word}"),
     references: if sample.parent is some(id) { ["{id}"] } else { [] },
   }
@@ -101,21 +144,15 @@ fn Mail.is_binned(self) -> Bool { @labels.has("Trash") or @labels.has("Spam") }
 const fixed_roles: List<Text> = ["Trash", "Spam", "Drafts", "Starred"]
 const standard: List<Text> = fixed_roles + ["Inbox", "Sent", "Archive"]
 
-// Their keywords are coded or cut.
-const unreadable: List<Text> = ["Я", "Category Я", "Work-Customers-Northern-Region-Returns-2019"]
-
 fn labels_in(box: [Mail]) -> List<Text> { Set.of(box.flat_map(mail => mail.labels)).keys() }
 
 // Archive is a folder whatever its label becomes, since mail with no other one lives there.
 fn Choices.folder_of(self, label: Text) -> Text? {
   if label != "Archive" and not @is_folder(label) { return none }
-  match label {
-    "Inbox" => "INBOX"
-    "Spam" => "Junk"
-    "Trash/Keep" => "_Trash/Keep"
-    "x.y" => if @labels.has("x_y") and @is_folder("x_y") { "x_y_2" } else { "x_y" }
-    else => label
-  }
+  facts = facts_of(label)
+  name = facts.folder else label
+  gives_way = facts.gives_way_to is some(other) and @labels.has(other) and @is_folder(other)
+  if gives_way { "{name}_2" } else { name }
 }
 
 fn Choices.folder(self, label: Text) -> Text {
@@ -124,17 +161,10 @@ fn Choices.folder(self, label: Text) -> Text {
 
 fn Choices.keyword_of(self, label: Text) -> Text? {
   if not @keywords.has(label) { return none }
-  match label {
-    "Jünk" => "Junk_2"
-    "Trash/Keep" => "Trash_Keep"
-    "INBOX/Sent" => "INBOX_Sent"
-    "Category X" => "Category_X"
-    "Category Я" => "Category_u042f"
-    "Я" => "u042f"
-    "Work-Customers-Northern-Region-Returns-2019" => "Work-Customers-Northern-Region-Returns-201"
-    "x.y" => if @keywords.has("x_y") { "x_y_2" } else { "x_y" }
-    else => label
-  }
+  facts = facts_of(label)
+  name = facts.keyword else label
+  gives_way = facts.gives_way_to is some(other) and @keywords.has(other)
+  if gives_way { "{name}_2" } else { name }
 }
 
 fn key_of(spelling: Str) -> Text { spelling.trim().lower_ascii() }
@@ -231,7 +261,8 @@ fn worth_of(box: [Mail], choices: Choices, label: Text, keeps_folders: Bool) -> 
 // Given the spare bytes, it gives up folders, but only until every copy fits.
 fn with_more_keywords(box: [Mail], take choices: Choices, limit: Int, spare: Int?) -> Choices {
   keeps_folders = spare is none
-  open = labels_in(box).filter(label => not (standard + unreadable + choices.pinned).has(label))
+  open = labels_in(box)
+    .filter(label => facts_of(label).is_readable and not (standard + choices.pinned).has(label))
   while choices.keywords.size < limit {
     if spare is some(bytes) and bytes_of_every_copy(box, choices) <= bytes { break }
     (loss, _, best) = open
@@ -375,7 +406,10 @@ fn usable_renames(export: [Mail], options: Options) -> Map<Text, Text> {
   spellings = labels_in(export)
   var renames = Map<Text, Text>()
   for (position, tag) in options.renames.first_items(min(2, spellings.size)) {
-    _ = renames.get_or_insert(key_of(spellings[position % spellings.size]), tag?.title else "Trash")
+    _ = renames.get_or_insert(
+      key_of(spellings[position % spellings.size]),
+      tag?.facts.title else "Trash",
+    )
   }
 
   renames
@@ -529,16 +563,6 @@ pub fn check_against_model(samples: [Sample], options: Options) {
   }
 }
 
-pub table Mark | title: Str {
-  unread       | "Unread"
-  other_unread | "UNREAD"
-  opened       | "Opened"
-  archived     | "archived"
-  important    | "Important"
-  category     | "Category X"
-  coded        | "Category Я"
-}
-
 // An entry of an mbox. Its sample's size picks its body, and `repeats` an earlier entry to repeat.
 pub data Posted { sample: Sample, marks: List<Mark>, has_id: Bool, has_cr: Bool, repeats: Id? }
 
@@ -549,7 +573,7 @@ data Letter { text: Text, id: Text?, links: List<Text>, labels: List<Text>, newl
 
 fn to_letter(posted: Posted) -> Letter {
   mail = to_mail(posted.sample)
-  labels = mail.labels + posted.marks.first_items(2).map(mark => "{mark.title}")
+  labels = mail.labels + posted.marks.first_items(2).map(mark => "{mark.facts.title}")
   links = mail.references.map(id => "<{id}@x>")
   id: Text? = if posted.has_id { "<{mail.id}@x>" } else { none }
   var text = "X-Gmail-Labels: {labels.join(",")}\n"
@@ -589,8 +613,8 @@ fn distinct_letters(letters: [Letter]) -> (List<Mail>, Map<Text, Text>) {
 type Stored = (Text, List<u8>, Text, List<Text>)
 
 fn directory_of(folder: Str) -> Text {
-  if folder == "INBOX" { return "M" }
-  "M/.{folder.replace("/", ".").replace("ü", "&APw-").replace("Я", "&BC8-")}"
+  known.first_where(facts => (facts.folder else facts.title) == folder)?.directory
+    else "M/.{folder.replace("/", ".")}"
 }
 
 fn expected_files(manifest: [Filed], texts: Map<Text, Text>) -> List<Stored> {
@@ -644,7 +668,7 @@ pub fn check_mbox_against_model(drawn: [Posted], options: Options) {
 
   var (pin_arguments, pinned) = usable_pins(box, meanings, options)
   for label in labels_in(box) {
-    if label is "Important" | "Category X" | "Category Я" and not pinned.pinned.has(label) {
+    if facts_of(label).is_automatic and not pinned.pinned.has(label) {
       pinned.pinned.push(label)
       pinned.dropped.push(label)
     }
