@@ -506,10 +506,90 @@ fn with_room_for_complete(
   needed
 }
 
+// An mbox is delivered too. Its messages are larger, so each spare unit is more bytes.
+table Format | spare_unit: Int {
+  json_lines | 1
+  mbox       | 20
+}
+
+fn with_automatic_dropped(take pinned: Choices) -> Choices {
+  for label in copy pinned.labels {
+    if facts_of(label).is_automatic and not pinned.pinned.has(label) {
+      pinned.pinned.push(label)
+      pinned.dropped.push(label)
+    }
+  }
+
+  pinned
+}
+
+fn expected_maildir_line(manifest: [Filed]) -> Text {
+  folders = manifest.flat_map(filed => filed.copies + [filed.home])
+  "Maildir   {folders.size.with_noun("file")} in {Set.of(folders).size.with_noun("folder")}\n"
+}
+
+// Plans with the drawn pins, keywords and spare bytes, and compares the manifest and the report.
+// `lines` have the labels that their spellings stand for, and `run` takes the arguments to add.
+// Returns the manifest and the warnings.
+fn check_run(
+  format: Format,
+  lines: [Mail],
+  meanings: Map<Text, Text>,
+  options: Options,
+  run: fn(Str) -> CommandResult,
+) -> (List<Filed>, Text) {
+  limit = options.limit
+  box = distinct_mail(lines)
+  var (pin_arguments, pinned) = usable_pins(box, meanings, options)
+  if format is :mbox { pinned = with_automatic_dropped(pinned) }
+
+  arguments = "--keywords {limit}{pin_arguments}"
+  spare = with_room_for_complete(
+    box,
+    pinned,
+    options.spare * format.spare_unit,
+    limit,
+    bytes => run("--budget {bytes} {arguments}"),
+  )
+  budget = box.sum(mail => mail.size) + spare
+  ended = run("--budget {budget} {arguments}")
+  expect ended.exit_code == 0
+
+  saved = read_file("out") else panic("no manifest")
+  manifest = saved.lines().map(line => json.decode_strict<Filed>(line))
+  choices = expected_choices(box, pinned, spare, limit)
+  expect manifest == expected_manifest(box, choices, spare)
+  expect ended.stdout
+    == expected_summary(box, manifest, choices, budget, limit)
+      + (if format is :mbox { expected_maildir_line(manifest) } else { "" })
+      + "\n"
+      + expected_table(box, manifest, choices)
+
+  expect_no_harm(manifest, lines, choices, budget, limit)
+  (manifest, ended.stderr)
+}
+
+// These harms are ruled out whatever the model says.
+fn expect_no_harm(manifest: [Filed], lines: [Mail], choices: Choices, budget: Int, limit: Int) {
+  expect manifest.sum(filed => filed.size * (1 + filed.copies.size)) <= budget
+  expect Set.of(manifest.flat_map(filed => filed.keywords)).size <= limit
+  for filed in manifest {
+    folders = filed.copies + [filed.home]
+    expect Set.of(folders).size == folders.size
+    is_in_bin = folders.any(folder => folder.cut('/').0 is "Trash" | "Junk")
+    expect is_in_bin == lines.all(line => line.id != filed.id or line.is_binned())
+    expect not filed.keywords.has("Junk")
+    for line in lines.filter(line => line.id == filed.id and not is_in_bin) {
+      for label in line.labels.filter(label => choices.complete.has(label)) {
+        expect folders.has(choices.folder(label))
+      }
+    }
+  }
+}
+
 // Call this inside a scenario that runs main. What's refused is mended as the user would mend it,
 // so that a plan is still compared.
 pub fn check_against_model(samples: [Sample], options: Options) {
-  limit = options.limit
   drawn = samples.map(sample => to_mail(sample))
   if drawn.is_empty() {
     expect expect_refusal(drawn, Map(), 1).contains("no messages")
@@ -523,44 +603,13 @@ pub fn check_against_model(samples: [Sample], options: Options) {
 
   meanings = meanings_of(export, renames)
   lines = export.map(line => Mail { ..line, labels: line.labels.map(name => "{meanings[name]}") })
-  box = distinct_mail(lines)
-  (pin_arguments, pinned) = usable_pins(box, meanings, options)
-  arguments = "--keywords {limit}{pin_arguments}"
-  spare = with_room_for_complete(
-    box,
-    pinned,
-    options.spare,
-    limit,
-    bytes => run_on(export, renames, "--budget {bytes} {arguments}"),
+  _ = check_run(
+    :json_lines,
+    lines,
+    meanings,
+    options,
+    arguments => run_on(export, renames, arguments),
   )
-  budget = box.sum(mail => mail.size) + spare
-  run = run_on(export, renames, "--budget {budget} {arguments}")
-  expect run.exit_code == 0
-
-  saved = read_file("out") else panic("no manifest")
-  manifest = saved.lines().map(line => json.decode_strict<Filed>(line))
-  choices = expected_choices(box, pinned, spare, limit)
-  expect manifest == expected_manifest(box, choices, spare)
-  expect run.stdout
-    == expected_summary(box, manifest, choices, budget, limit)
-      + "\n"
-      + expected_table(box, manifest, choices)
-
-  // These harms are ruled out whatever the model says.
-  expect manifest.sum(filed => filed.size * (1 + filed.copies.size)) <= budget
-  expect Set.of(manifest.flat_map(filed => filed.keywords)).size <= limit
-  for filed in manifest {
-    folders = filed.copies + [filed.home]
-    expect Set.of(folders).size == folders.size
-    is_in_bin = folders.any(folder => folder.cut('/').0 is "Trash" | "Junk")
-    expect is_in_bin == lines.all(line => line.id != filed.id or line.is_binned())
-    expect not filed.keywords.has("Junk")
-    for line in lines.filter(line => line.id == filed.id and not is_in_bin) {
-      for label in line.labels.filter(label => pinned.complete.has(label)) {
-        expect folders.has(choices.folder(label))
-      }
-    }
-  }
 }
 
 // An entry of an mbox. Its sample's size picks its body, and `repeats` an earlier entry to repeat.
@@ -651,7 +700,6 @@ fn delivered_files() -> List<Stored> {
 
 // Like `check_against_model`, but for an mbox, and it compares the Maildir too.
 pub fn check_mbox_against_model(drawn: [Posted], options: Options) {
-  limit = options.limit
   var letters = List<Letter>()
   for at, posted in drawn {
     letters.push(if posted.repeats is some(n) and n < at { letters[n] } else { to_letter(posted) })
@@ -661,45 +709,20 @@ pub fn check_mbox_against_model(drawn: [Posted], options: Options) {
   renames = without_clashes(export, usable_renames(export, options))
   meanings = meanings_of(export, renames)
     .filter((_, label) => key_of(label) is not "unread" | "opened" | "archived")
-  box = export.map(mail => Mail {
+  lines = export.map(mail => Mail {
     ..mail,
     labels: Set.of(mail.labels.filter_map(name => copy meanings.get(name))).keys(),
   })
 
-  var (pin_arguments, pinned) = usable_pins(box, meanings, options)
-  for label in labels_in(box) {
-    if facts_of(label).is_automatic and not pinned.pinned.has(label) {
-      pinned.pinned.push(label)
-      pinned.dropped.push(label)
-    }
-  }
-
   write_file("mbox", letters.map(letter => letter.entry()).join(""))
-  command = "mbox --maildir M -o out --keywords {limit}{pin_arguments}{rename_arguments(renames)}"
-  spare = with_room_for_complete(
-    box,
-    pinned,
-    options.spare * 20,
-    limit,
-    bytes => run_command("{command} --budget {bytes}"),
-  )
-  budget = box.sum(mail => mail.size) + spare
-  run = run_command("{command} --budget {budget}")
-  expect run.exit_code == 0
-
-  choices = expected_choices(box, pinned, spare, limit)
-  manifest = expected_manifest(box, choices, spare)
-  saved = read_file("out") else panic("no manifest")
-  expect saved.lines().map(line => json.decode_strict<Filed>(line)) == manifest
-  expect run.stderr.count(all_read_warning) == if manifest.all(filed => filed.read) { 1 } else { 0 }
+  command = "mbox --maildir M -o out{rename_arguments(renames)}"
+  (manifest, warnings) =
+    check_run(:mbox, lines, meanings, options, arguments => run_command("{command} {arguments}"))
+  expect warnings.count(all_read_warning) == if manifest.all(filed => filed.read) { 1 } else { 0 }
 
   files = expected_files(manifest, texts)
   directories = Set.of(files.map(file => file.0)).keys()
   expect delivered_files().sorted() == files.sorted()
   expect (read_file("M/subscriptions") else panic("none")).lines().map(line => "M/.{line}").sorted()
     == directories.filter(directory => directory != "M").sorted()
-  expect run.stdout
-    == expected_summary(box, manifest, choices, budget, limit)
-      + "Maildir   {files.size.with_noun("file")} in {directories.size.with_noun("folder")}\n\n"
-      + expected_table(box, manifest, choices)
 }
