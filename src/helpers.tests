@@ -1,4 +1,4 @@
-// Short ways to write labels, messages and the command's answers in tests.
+// Short ways to write labels, messages, exports and the command's answers in tests.
 import server/scenarios { CommandResult }
 import ./labels { Label, standard_label }
 import ./messages { Message }
@@ -22,6 +22,15 @@ pub fn mail(
     labels: label_list(names),
     links: links.words().map(link => "{link}"),
   }
+}
+
+// A source for the readers, which gives its bytes in chunks of one size.
+pub data Chunks { bytes: [u8], size: Size }
+
+pub fn Chunks.next(edit self) -> List<u8>? {
+  chunk = @bytes.first_items(@size)
+  @bytes = @bytes[chunk.size..]
+  if chunk.is_empty() { none } else { copy chunk }
 }
 
 pub fn refusal(exit_code: u8, message: Str) -> CommandResult {

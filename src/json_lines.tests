@@ -1,10 +1,8 @@
+import ./helpers { Chunks }
+
 fn parsed(export: [u8], chunk_size: Size = 65_536) -> List<Message> {
-  var spellings = Spellings(), at: Size = 0
-  parse(edit spellings, () => {
-    chunk = copy export[at..].first_items(chunk_size)
-    at += chunk.size
-    if chunk.is_empty() { none } else { chunk }
-  })
+  var spellings = Spellings(), chunks = Chunks { bytes: export, size: chunk_size }
+  parse(edit spellings, () => chunks.next())
 }
 
 const full_line = `{"id":"c","size":7,"read":true,"labels":["Work","work","INBOX"],"in_reply_to":"b","references":["a"],"subject":"Hi"}`

@@ -1,17 +1,11 @@
 import time
+import ./helpers { Chunks }
 
 const separator = "From 1601@xxx Mon Mar 02 09:01:00 +0000 2020"
 
 fn entries_in(file: [u8], chunk_size: Size = 3) -> List<List<u8>> {
-  var entries = List<List<u8>>(), at: Size = 0
-  each_entry(
-    () => {
-      chunk = copy file[at..].first_items(chunk_size)
-      at += chunk.size
-      if chunk.is_empty() { none } else { chunk }
-    },
-    entry => entries.push(copy entry),
-  )
+  var entries = List<List<u8>>(), chunks = Chunks { bytes: file, size: chunk_size }
+  each_entry(() => chunks.next(), entry => entries.push(copy entry))
   entries
 }
 
