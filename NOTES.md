@@ -30,11 +30,11 @@ These are the ones that neither SPEC.md nor README.md gives.
 - The warning that an mbox may be cut off comes after the refusal for having no X-Gmail-Labels, and before the one for stray lines. So a cut inside a `From ` line, as at `From 1601@x`, can get that warning and also be refused by rule 14.
 - A Message-ID is the first id in the first such field, without spaces or comments. One that's a single word with no angle brackets gets them, and so does such a link if it has an `@`.
 - In X-Gmail-Labels, a quote that isn't closed at the end of its label is part of the label.
-- A date on a `From ` line is in UTC unless it gives an offset. If it can't be read, the file has the time of the run.
+- A date on a `From ` line is in UTC unless it gives an offset. Any that can't be read gives the file the time of the run.
 
 ### Labels
 - Labels that differ only in case, outer spaces or Unicode form are one label, spelled as it first appears. Case follows Unicode's folding, so Maße and Masse are one label too.
-- All the standard labels are known by their common English names, with or without `[Gmail]/` or `\`. Only names of trash and spam are refused or warned about, so Draft, Flagged and, in JSON Lines, Archived are silently Drafts, Starred and Archive.
+- All the standard labels are known by their common English names, with or without `[Gmail]/` or `\`. In JSON Lines, Archived is Archive. Only names of trash and spam are refused or warned about.
 - After `[Imap]/`, `INBOX/` or `INBOX.`, a name of trash or spam has to come at once and end the label. So `INBOX/[Gmail]/Trash` and `INBOX/Trash/Old` are ordinary.
 - The refusal and the warning about trash and spam name the labels as they are after renames. TRASH counts as just Trash, and `[Gmail]/Trash` doesn't.
 - For a message that has several, Trash wins over Spam, and Spam over Drafts. Trash and spam keep their keywords and their flag in the manifest.
@@ -43,7 +43,7 @@ These are the ones that neither SPEC.md nor README.md gives.
 - An option that names a label which no message has is refused, and so is one that gives Trash, Spam, Drafts or Starred another role.
 - A rename goes by the export's spelling, so `--rename Sent=Mine` doesn't match `[Gmail]/Sent Mail`, and it leaves nested labels alone. Renames don't chain, so two labels can trade names, and they apply to the labels in the other options too. Renaming Unread leaves its messages unread, and gives them the new label.
 - `--complete` chooses homes and keywords just as `--as-folder` does, so no conversation is moved to make its copies fit. Drafts get those copies too, and naming Trash, Spam or Drafts changes nothing. Whether the copies fit is judged after leftover keywords are spent, since those can move a conversation into the label's folder.
-- In `--budget`, kB, MB and GB are powers of 1,000, and KiB, MiB and GiB of 1,024. It counts the export's sizes, and none of the server's overhead.
+- In `--budget`, kB, MB and GB are powers of 1,000, and KiB, MiB and GiB of 1,024.
 
 ### Planning
 - Links join messages through ids that the export lacks, and through trash, spam and drafts.
@@ -59,8 +59,8 @@ These are the ones that neither SPEC.md nor README.md gives.
 
 ### Writing
 - The report's percentages round down.
-- The manifest is in the export's order. It has to be a regular file outside the Maildir, and not the export itself. If the export comes through a pipe, the manifest replaces only an earlier manifest or a blank file, since any other could have fed the pipe.
+- The manifest is in the export's order. It has to be a regular file whose path is outside the Maildir, and not the export itself. If the export comes through a pipe, the manifest replaces only an earlier manifest or a blank file, since any other could have fed the pipe.
 - The folder above the Maildir has to exist.
 - The Maildir has one list of keywords, in order of name, so a letter means the same in every folder. Copies of a draft have its `D`.
 - With `--maildir`, the mbox counts as changed if it's replaced, or if its size, its times or a delivered message's bytes change, until its last message has been copied.
-- The manifest is written before the Maildir, so if that fails there's neither. The Maildir then gets its name, and is never removed. The manifest gets its name next, and the report is printed last. A step that fails after the Maildir has its name is tried again with a warning, apart from the report. A failure once either has its name is no refusal under rule 10: the run exits with 2, and what's in place stays.
+- The manifest is written before the Maildir, so if that write fails there's neither. The Maildir then gets its name, and is never removed. The manifest gets its name next, and the report is printed last. A step that fails after the Maildir has its name is tried again with a warning, apart from the report. A failure once either has its name is no refusal under rule 10: the run exits with 2, and what's in place stays.
