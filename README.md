@@ -82,7 +82,7 @@ Look through these before you trust a move.
 
 ### Messages
 - Two mboxes that are joined by `cat` deliver a message twice if its labels changed between the exports.
-- Anything in angle brackets in In-Reply-To or References is a reply link, even `<null>`, so unrelated messages can share a conversation. So do those whose ids differ only in bytes that aren't UTF-8.
+- Anything in angle brackets in In-Reply-To or References is a reply link, even `<null>`, so unrelated messages can share a conversation. Messages whose ids differ only in bytes that aren't UTF-8 share one too.
 - If the date on a `From ` line has a named zone, such as PST, or no seconds, the message's file gets the time of the run.
 - An unquoted `From ` line in a body cuts its message in two, unnoticed, if it begins as Takeout's do, or if an X-Gmail-Labels field follows it before the next empty line. A piece of an export that was pasted into a message can do that.
 - An mbox that's cut off just after an empty line can't be noticed, even if that line is inside a message, and nor can JSON Lines that are cut off at the end of a line. Check the report's count of messages.
